@@ -1,0 +1,17 @@
+# Notes
+
+## Open questions about the spec
+- **Is the stall's capacity one number?** It's taken to be the most portions that the stall can prepare in a day, over all of its dishes. A dish has no limit of its own.
+- **What does a sellout at 60 say about a 61st customer?** Nothing: the spec says "at least that high". So that day counts toward the chance of reaching 60, and not toward the chance of passing it. A statistics package, which reads "censored at 60" as "more than 60", gives the same curve if the sellout is entered as 59.
+- **Which days are similar, and how few are too thin?** The spec doesn't say. README.md gives the rule that was chosen, which needs five days.
+- **Should a dish that always sold out get a recommendation?** The sheet says that it always sold out, and suggests the next whole batch up as a trial, since she can't learn the demand in any other way.
+
+## Rules that must always hold
+1. A sold-out day means that demand was at least that high. It's never taken for the whole demand.
+2. A closed day never counts as zero demand.
+3. Recommendations are whole batches, and together they fit the stall's capacity. So does a saved prep list.
+4. When history is too thin or always sold out, the sheet says so.
+5. No day sells more than was prepared.
+6. A figure that I've entered is never lost without my being told.
+
+## Other rules
