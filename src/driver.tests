@@ -1,0 +1,31 @@
+// Runs the view with no terminal, for the screens' tests.
+import extra/term_ui as ui
+import ./app { App }
+import ./book { Book }
+import ./view
+
+pub const up = "\x1b[A"
+pub const down = "\x1b[B"
+pub const delete = "\x1b[3~"
+pub const escape = "\x1b"
+pub const clear_field = "\x15"
+
+pub data Driver { app: App, session: ui.Session }
+
+pub fn Driver.new(take book: Book) -> Driver {
+  Driver { app: App.new(book), session: ui.Session.new((80, 24)) }
+}
+
+// Types the keys, and returns the text on the screen.
+pub fn Driver.press(edit self, keys: Str) -> Text {
+  @session.send_keys(keys)
+  @session.render((edit provider) => with ui.View = edit provider { view.show(edit @app) }).text()
+}
+
+// Types the keys, and returns the first line that has `label`, with one space between its words.
+pub fn Driver.line_after(edit self, keys: Str, label: Str) -> Text {
+  screen = @press(keys)
+  line =
+    screen.lines().first_where(each => each.contains(label)) else panic("no {label} in\n{screen}")
+  line.words().list().join(" ")
+}

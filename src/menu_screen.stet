@@ -1,0 +1,97 @@
+// The Menu screen: the dishes, and the stall's capacity.
+import extra/term_ui as ui
+import ./app { App, DishForm }
+import ./book { Recipe }
+import ./widgets { alarm, bind, dish_table, muted, number_cell, strong }
+
+const columns = [
+  ui.TableColumn { title: "Dish" },
+  ui.TableColumn { title: "Cost", width: :fixed(8), align: :right },
+  ui.TableColumn { title: "Price", width: :fixed(8), align: :right },
+  ui.TableColumn { title: "Batch", width: :fixed(8), align: :right },
+]
+
+pub fn show(edit app: App) {
+  ui.label(
+    "The stall can prepare {app.book.capacity.with_noun("portion", "portions")} a day.",
+    strong,
+  )
+  ui.label("")
+  bind(edit app, :char('n'), :add_dish, "new dish")
+  if app.book.dishes.is_empty() {
+    ui.text("There are no dishes yet. Press n to add one.")
+    ui.spacer()
+  } else {
+    dish_table(
+      edit app,
+      columns,
+      (shown, row, column) => cell(shown.book.dishes[row].recipe, column),
+    )
+    bind(edit app, :enter, :edit_dish, "change")
+    bind(edit app, :delete, :remove_dish, "remove")
+  }
+
+  bind(edit app, :char('c'), :edit_capacity, "capacity")
+}
+
+fn cell(recipe: Recipe, column: Size) {
+  match column {
+    0 => ui.label(recipe.name)
+    1 => number_cell(recipe.cost.text())
+    2 => number_cell(recipe.price.text())
+    else => number_cell("{recipe.batch}")
+  }
+}
+
+pub fn show_dialog(edit app: App) {
+  title = match app.dialog else return {
+    :dish(form) => if form.index is none { "New dish" } else { "Change the dish" }
+    :capacity(_) => "The stall's capacity"
+    :removal => "Remove the dish?"
+  }
+
+  ui.dialog(title, title, width: :fixed(62), () => {
+    var is_confirmed = false
+    if edit app.dialog is some(dialog) {
+      is_confirmed = match edit dialog {
+        :dish(form) => dish_fields(edit form)
+        :capacity(text) => capacity_field(edit text)
+        :removal => removal_question(app.book.dishes[app.row].recipe.name)
+      }
+    }
+
+    ui.text(app.warning, alarm)
+    if is_confirmed { app.act(:confirm) }
+    bind(edit app, :escape, :cancel, "cancel")
+    ui.key_help()
+  })
+}
+
+// Enter goes on to the next field, and returns true in the last.
+fn dish_fields(edit form: DishForm) -> Bool {
+  if field("Name", edit form.name) { ui.focus("Cost of a portion") }
+  if field("Cost of a portion", edit form.cost) { ui.focus("Price of a portion") }
+  if field("Price of a portion", edit form.price) { ui.focus("Portions in a batch") }
+  field("Portions in a batch", edit form.batch)
+}
+
+fn capacity_field(edit text: Text) -> Bool {
+  ui.text("How many portions can you prepare in a day, over all dishes?")
+  field("Portions", edit text)
+}
+
+fn removal_question(name: Str) -> Bool {
+  ui.text("{name} and all of its history will be removed.")
+  ui.is_pressed(:char('y'), help: "remove")
+}
+
+// Returns true at Enter.
+fn field(title: Str, edit text: Text) -> Bool {
+  var is_entered = false
+  ui.row(() => {
+    ui.label(title, if ui.has_focus(title) { strong } else { muted }, width: :fixed(21))
+    is_entered = ui.text_input(title, edit text)
+  })
+
+  is_entered
+}

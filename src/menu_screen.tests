@@ -1,0 +1,37 @@
+import ./book { Book }
+import ./driver { Driver, clear_field, delete, escape, up }
+
+fn with_two_dishes() -> Driver {
+  var driver = Driver.new(Book { capacity: 200 })
+  _ = driver.press("nLaksa\r2\r4.5\r10\rnSatay\r.3\r.8\r50\r")
+  driver
+}
+
+test "a new stall is asked for its capacity, and then for a dish" {
+  var driver = Driver.new(Book {})
+  expect driver.press("").contains("How many portions")
+  expect driver.press("lots\r").contains("whole number")
+  screen = driver.press("{clear_field}250\r")
+  expect screen.contains("250 portions a day") and screen.contains("Press n to add one")
+}
+
+test "a dish is added and changed" {
+  var driver = with_two_dishes()
+  expect driver.line_after("", "Satay") == "Satay 0.30 0.80 50"
+  expect driver.line_after("{up}\r\r\r{clear_field}5\r\r", "Laksa") == "Laksa 2.00 5.00 10"
+}
+
+test "a dish that's refused stays in its dialog, and Escape drops it" {
+  var driver = with_two_dishes()
+  expect driver.press("nlaksa\r1\r2\r3\r").contains("already has that name")
+  expect not driver.press(escape).contains("New dish")
+  expect driver.app.book.dishes.size == 2
+}
+
+test "a dish is removed only after y" {
+  var driver = with_two_dishes()
+  expect driver.press(delete).contains("Satay and all of its history")
+  expect driver.press(escape).contains("Satay")
+  expect not driver.press("{delete}y").contains("Satay")
+  expect driver.press("{delete}y").contains("no dishes yet")
+}
