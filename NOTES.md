@@ -15,3 +15,6 @@
 6. A figure that I've entered is never lost without my being told.
 
 ## Other rules
+- Portions go up to 9,999, and a cost or a price up to $999.99. Two dishes can't have the same name.
+- Only one copy of the program can have a folder open. A sheet.json that can't be read is left alone, and the program doesn't start.
+- If a save fails, the screen says NOT SAVED and the save is tried again every few seconds. If it still fails at the end, the sheet is printed, and the exit code is 1.

@@ -24,11 +24,15 @@ pub type Action =
 pub type App {
   // The state is copied at each key, so the book, which grows for years, is shared.
   pub readonly book: Frozen<Book>,
+  // How many times the book has changed.
+  pub readonly revision: Size = 0,
   // The selected dish, or 0 if there are none.
   pub readonly row: Size = 0,
   pub dialog: Dialog? = none,
   // Why the last action was refused.
   pub readonly warning: Text = "",
+  // Why the book isn't saved, for as long as it isn't.
+  pub save_problem: Text? = none,
 }
 
 pub fn App.new(take book: Book) -> App {
@@ -59,6 +63,7 @@ fn App.change(edit self, update: fn(edit Book) fails Refusal) {
   var changed = copy @book.value
   update(edit changed)
   @book = Frozen.of(changed)
+  @revision += 1
 }
 
 fn App.confirm(edit self) {

@@ -1,4 +1,5 @@
 // Everything that the hawker has entered about her stall.
+import json { Json }
 import unicode
 
 // Four digits, and prices below $1,000, are what the columns have room for. They also keep the
@@ -18,6 +19,7 @@ pub data Dish { recipe: Recipe }
 
 // `capacity` is the most portions that the stall can prepare in a day, over all of its dishes.
 pub data Book { capacity: Portions = 0, dishes: List<Dish> = [] }
+pub Book is Json { is_saved = true }
 
 // Why something that she typed wasn't taken.
 pub table Refusal | message: Str {

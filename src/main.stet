@@ -1,4 +1,4 @@
-// prepsheet
+// prepsheet FOLDER
 //
 // A food stall's daily table, which recommends how many portions to prepare.
 import cli
@@ -7,20 +7,45 @@ import screen_io { ScreenIo }
 import terminal
 import extra/term_ui as ui
 import ./app { App }
-import ./book { Book }
+import ./storage
 import ./view
 
-// Recommends how many portions a food stall should prepare.
-data Options is cli.Cli {}
+// Recommends how many portions a food stall should prepare, and keeps its figures in FOLDER.
+data Options { folder: cli.File }
+
+Options is cli.Cli { folder as "FOLDER" }
 
 // How long the program has to finish after a signal such as SIGTERM.
 const time_to_stop = 5s
+const retry_interval = 3s
+
+type Failure { message: LogLine }
+
+// `tried_revision` is the last one that a save was tried for.
+type State { app: App, tried_revision: Size = 0 }
+
+fn State.is_saved(self) -> Bool {
+  @tried_revision == @app.revision and @app.save_problem is none
+}
+
+// Saves each change as it's made. After a failure she can go on typing, while it's tried again.
+fn autosave(folder: Path, edit state: State) {
+  is_retry_due = state.app.save_problem is not none and ui.every("retry", retry_interval)
+  if state.tried_revision == state.app.revision and not is_retry_due { return }
+
+  state.tried_revision = state.app.revision
+  state.app.save_problem = none
+  storage.save(folder, state.app.book.value) catch e { state.app.save_problem = "{e}" }
+}
 
 // Takes over the terminal, runs the view until it ends, and then puts the terminal back.
-fn run_on_screen(edit app: App) -> ui.Ending {
+fn run_on_screen(folder: Path, edit state: State) -> ui.Ending {
   (ending, received) = terminal.full_screen(time_to_stop, screen => with ScreenIo = screen.io() {
-    ui.run(edit app, (edit draft, edit provider) => with ui.View = edit provider {
-      view.show(edit draft)
+    // No key uses Alt, so Escape and a quick second key are two keys.
+    options = ui.Options { uses_alt: false }
+    ui.run(edit state, options, (edit draft, edit provider) => with ui.View = edit provider {
+      autosave(folder, edit draft)
+      view.show(edit draft.app)
     })
   })
 
@@ -29,14 +54,37 @@ fn run_on_screen(edit app: App) -> ui.Ending {
   ending
 }
 
-fn main() -> u8 {
-  _ = cli.read<Options>("prepsheet") catch e { return cli.report(e) }
-  var app = App.new(Book {})
-  ending = run_on_screen(edit app) catch e {
-    return io.report(1, "prepsheet: can't use the terminal: {e}")
+fn save_or_print(folder: Path, state: State) {
+  if state.is_saved() { return }
+  storage.save(folder, state.app.book.value) catch e {
+    Console.print(storage.to_json(state.app.book.value))
+    fail Failure { message: "can't save the sheet, so it's printed above: {e}" }
+  }
+}
+
+fn run(folder: Path) -> ui.Ending {
+  _lock = storage.open(folder) catch e {
+    if e.reason is :busy {
+      fail Failure { message: "that folder is open in another window" }
+    }
+
+    fail Failure { message: "can't open the folder: {e}" }
   }
 
-  // Save the user's work however it ended, but act on what they chose only after a quit.
+  book = storage.load(folder) catch e { fail Failure { message: "can't read sheet.json: {e}" } }
+  var state = State { app: App.new(book) }
+  ending = run_on_screen(folder, edit state) catch e {
+    save_or_print(folder, state)
+    fail Failure { message: "can't use the terminal: {e}" }
+  }
+
+  save_or_print(folder, state)
+  ending
+}
+
+fn main() -> u8 {
+  options = cli.read<Options>("prepsheet") catch e { return cli.report(e) }
+  ending = run(options.folder.path()) catch e { return io.report(1, "prepsheet: {e.message}") }
   match ending {
     :quit => 0
     :interrupted => 130  // as a shell reports Ctrl-C

@@ -1,38 +1,121 @@
-// These tests run the real main on a fake terminal. Time is simulated, so waiting takes no time.
-import sockets { FakeSignals }
-import system { FakeEnv, FakeLog, FakeStdin, FakeStdout }
-import unix { FakeTerminal }
+// These tests run the real main on a simulated machine, so waiting takes no time.
+import json
+import extra/tui
+import server/scenarios {
+  HostProcess, becomes_true, main_host, read_file, run_command, start_command, write_file,
+}
+import tasks
+import ./book { Book }
 
-with Env = FakeEnv.new(),
-  Log = FakeLog.new(),
-  Signals = FakeSignals.new(),
-  Stdin = FakeStdin { input: [], stays_open: true },
-  Stdout, Console = FakeStdout.new(),
-  Terminal = FakeTerminal.new()
-
-test "q quits, and the terminal is put back" {
-  // If the q were lost, the program would rightly keep running.
-  run_as_written()
-  Stdin.after(1s, "250\r")
-  Stdin.after(2s, "q")
-  expect main() == 0 and Terminal.mode is :normal
-  expect Stdout.out.contains("250")
+fn screen(program: HostProcess) -> Text {
+  var pane = tui.Pane.new(80, 24, 0)
+  _ = pane.push(program.terminal_output().bytes)
+  pane.frame(0).text()
 }
 
-test "Ctrl-C isn't a success" {
-  run_as_written()
-  Stdin.after(1s, "\x03")
-  expect main() == 130
+// Types the keys, and waits for the screen to show the text.
+fn press(program: HostProcess, keys: Str, expected: Str) {
+  program.type_text(keys)
+  expect becomes_true(10s, () => screen(program).contains(expected))
 }
 
-test "the terminal is put back after SIGTERM" {
-  run_as_written()  // If the signal were lost, the program would rightly keep running.
-  Signals.after(1s, :term)
-  _ = main()
-  expect Terminal.mode is :normal and Signals.exit_signal == :term
+fn start() -> HostProcess {
+  program = start_command("stall", has_terminal: true)
+  press(program, "", "prep sheet")
+  program
 }
 
-test "it says so if there's no terminal" {
-  Terminal.attached = false
-  expect main() == 1 and Log.lines.any(line => line.contains("can't use the terminal"))
+fn saved_book() -> Book {
+  json.decode_saved<Book>(read_file("stall/sheet.json") else panic("nothing was saved"))
+}
+
+fn set_free_bytes(free: Size) { main_host().edit_disk(disk => disk.free_bytes = free) }
+
+test "what's entered is there at the next start, however the program ended" with scenarios {
+  scenarios.run(main, autostart: false, () => {
+    first = start()
+    press(first, "250\rnLaksa\r2\r4.5\r10\r", "4.50")
+    match each("quit", "interrupt", "term", "kill") {
+      "quit" => {
+        first.type_text("q")
+        expect first.wait_for_exit(1s) == 0
+      }
+      "interrupt" => {
+        first.type_text("\x03")
+        expect first.wait_for_exit(1s) == 130
+      }
+      "term" => first.signal(:term)
+      else => first.signal(:kill)
+    }
+
+    expect first.wait_for_exit(10s) is not none
+    press(start(), "", "Laksa")
+    expect saved_book().capacity == 250
+  })
+}
+
+test "a second copy is refused while the first has the folder" with scenarios {
+  scenarios.run(main, autostart: false, () => {
+    first = start()
+    second = start_command("stall", has_terminal: true)
+    press(first, "250\r", "250 portions")
+    expect second.wait_for_exit(1s) == 1 and screen(second).contains("another window")
+    expect saved_book().capacity == 250
+  })
+}
+
+test "a failed save is shown, and tried again" with scenarios {
+  scenarios.run(main, autostart: false, () => {
+    program = start()
+    set_free_bytes(0)
+    press(program, "250\r", "NOT SAVED")
+    set_free_bytes(1 << 30)
+    expect becomes_true(10s, () => not screen(program).contains("NOT SAVED"))
+    expect saved_book().capacity == 250
+  })
+}
+
+test "a sheet that can't be saved is printed at the end" with scenarios {
+  scenarios.run(main, autostart: false, () => {
+    program = start()
+    set_free_bytes(0)
+    program.type_text("250\rq")
+    expect program.wait_for_exit(10s) == 1 and program.stdout().contains(`"capacity": 250`)
+  })
+}
+
+test "a crash, a power cut or a bad disk leaves the old sheet or the new one" with scenarios {
+  scenarios.run(main, autostart: false, () => {
+    first = start()
+    first.type_text("250\rq")
+    expect first.wait_for_exit(10s) == 0
+
+    var exit_code: Int? = none
+    simulate(() => {
+      second = start_command("stall", has_terminal: true)
+      _ = tasks.sleep(1s)
+      second.type_text("c300\rq")
+      exit_code = second.wait_for_exit(1m)
+    })
+
+    capacity = saved_book().capacity
+    expect capacity == 300 or (capacity == 250 and exit_code != 0)
+  })
+}
+
+test "a sheet that can't be read is left alone" with scenarios {
+  scenarios.run(main, autostart: false, () => {
+    damaged = each("shopping list", "", `{"capacity":-1}`, `{"capacty":5}`)
+    write_file("stall/sheet.json", damaged)
+    result = run_command("stall")
+    expect result.exit_code == 1 and result.stderr.contains("can't read sheet.json")
+    expect read_file("stall/sheet.json") == damaged
+  })
+}
+
+test "it says so if there's no terminal" with scenarios {
+  scenarios.run(main, autostart: false, () => {
+    result = run_command("stall")
+    expect result.exit_code == 1 and result.stderr.contains("can't use the terminal")
+  })
 }

@@ -10,6 +10,7 @@ pub fn show(edit app: App) {
     ui.label("Morning prep sheet", strong)
     ui.separator()
     menu_screen.show(edit app)
+    if app.save_problem is some(problem) { ui.text("NOT SAVED: {problem}", alarm) }
     if app.dialog is none { ui.text(app.warning, alarm) }
     if ui.is_pressed(:char('q'), help: "quit") { ui.quit() }
     ui.key_help()
