@@ -1,5 +1,6 @@
 // Everything that the hawker has entered about her stall.
 import json { Json }
+import time { Date }
 import unicode
 
 // Four digits, and prices below $1,000, are what the columns have room for. They also keep the
@@ -15,19 +16,34 @@ pub type Name = Text where not it.is_blank(), "can't be blank"
 // What a dish is today. Its cost and price are for one portion.
 pub data Recipe { name: Name, cost: Price, price: Price, batch: BatchSize }
 
-pub data Dish { recipe: Recipe }
+// One dish on one day. `sold` is none until closing time. The entry has a cost and a price of its
+// own, so that a new menu doesn't rewrite old takings.
+pub data Entry { prepared: Portions, sold: Portions? = none, cost: Price, price: Price }
+  where (sold else 0) <= prepared, "more was sold than prepared"
+
+pub data Dish { recipe: Recipe, entries: Map<Date, Entry> = Map() }
+
+pub data Marks { is_rainy: Bool = false, is_holiday: Bool = false, is_closed: Bool = false }
+
+pub type Mark = rain | holiday | closed
+
+// The parts of an entry that she can type.
+pub type Figure = prepared | sold | cost | price
 
 // `capacity` is the most portions that the stall can prepare in a day, over all of its dishes.
-pub data Book { capacity: Portions = 0, dishes: List<Dish> = [] }
+pub data Book { capacity: Portions = 0, dishes: List<Dish> = [], marks: Map<Date, Marks> = Map() }
 pub Book is Json { is_saved = true }
 
 // Why something that she typed wasn't taken.
-pub table Refusal | message: Str {
-  bad_portions    | "Portions are a whole number from 0 to 9999."
-  bad_batch       | "A batch is a whole number of portions from 1 to 9999."
-  bad_price       | "A cost or a price is from 0 to 999.99, such as 4.50."
-  blank_name      | "The dish needs a name."
-  name_taken      | "Another dish already has that name."
+pub table Refusal  | message: Str {
+  bad_portions     | "Portions are a whole number from 0 to 9999."
+  bad_batch        | "A batch is a whole number of portions from 1 to 9999."
+  bad_price        | "A cost or a price is from 0 to 999.99, such as 4.50."
+  blank_name       | "The dish needs a name."
+  name_taken       | "Another dish already has that name."
+  oversold         | "You can't sell more than you prepared."
+  nothing_prepared | "Enter the portions prepared first."
+  day_closed       | "The stall is marked closed on this day. Press c to open it."
 }
 
 pub fn parse_portions(text: Str) -> Portions {
@@ -58,3 +74,57 @@ pub fn Book.put_recipe(edit self, index: Size?, take recipe: Recipe) {
 
   if index is some(at) { @dishes[at].recipe = recipe } else { @dishes.push(Dish { recipe }) }
 }
+
+pub fn Book.marks_on(self, date: Date) -> Marks { @marks.get(date) else Marks {} }
+
+// Closing a day keeps its entries, so that opening it again brings them back.
+pub fn Book.toggle(edit self, date: Date, mark: Mark) {
+  edit marks = @marks.get_or_insert(date, Marks {})
+  match mark {
+    :rain => marks.is_rainy = not marks.is_rainy
+    :holiday => marks.is_holiday = not marks.is_holiday
+    :closed => marks.is_closed = not marks.is_closed
+  }
+}
+
+pub fn Dish.enter(edit self, date: Date, figure: Figure, text: Str) {
+  claim if fails { identical(self, old self) }
+  claim every other: Date {
+    other == date or @entries.get(other) == (old @entries).get(other)
+  }
+
+  if figure != :prepared and not @entries.has(date) { fail Refusal.nothing_prepared }
+  before = @entries.get(date) else Entry { prepared: 0, cost: @recipe.cost, price: @recipe.price }
+  @entries[date] = match figure {
+    :prepared => before.with_portions(parse_portions(text), before.sold)
+    :sold => before.with_portions(before.prepared, parse_portions(text))
+    :cost => Entry { ..before, cost: parse_price(text) }
+    :price => Entry { ..before, price: parse_price(text) }
+  }
+}
+
+// Erasing the portions prepared erases the whole entry. A cost or a price goes back to the menu's.
+pub fn Dish.erase(edit self, date: Date, figure: Figure) {
+  edit entry = @entries.get(date) else return
+  match figure {
+    :prepared => _ = @entries.swap_remove(date)
+    :sold => entry.sold = none
+    :cost => entry.cost = @recipe.cost
+    :price => entry.price = @recipe.price
+  }
+}
+
+fn Entry.with_portions(self, prepared: Portions, sold: Portions?) -> Entry {
+  if (sold else 0) > prepared { fail Refusal.oversold }
+  Entry { ..self, prepared, sold }
+}
+
+// A dish that wasn't prepared at all didn't sell out.
+pub fn Entry.is_sold_out(self) -> Bool { @prepared > 0 and @sold == some(@prepared) }
+
+pub fn Entry.leftovers(self) -> Int? { @prepared - (try @sold) }
+
+pub fn Entry.takings(self) -> Dollars? { @price * (try @sold) }
+
+// Leftovers are thrown away, so every portion that was prepared is paid for.
+pub fn Entry.profit(self) -> Dollars? { (try @takings()) - @cost * @prepared }

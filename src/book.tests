@@ -1,3 +1,5 @@
+const monday = Date { year: 2027, month: 1, day: 4 }
+
 fn recipe_named(name: Name) -> Recipe { Recipe { name, cost: 2, price: 4.50, batch: 10 } }
 
 test "portions are whole numbers of up to four digits" {
@@ -26,4 +28,54 @@ test "two dishes can't share a name, but a dish can keep its own" {
 
   book.put_recipe(0, recipe_named("laksa"))
   expect book.dishes.map(dish => dish.recipe.name).join(",") == "laksa,Mee goreng"
+}
+
+fn laksa(prepared: Str, sold: Str) -> Dish {
+  var dish = Dish { recipe: recipe_named("Laksa") }
+  dish.enter(monday, :prepared, prepared)
+  dish.enter(monday, :sold, sold)
+  dish
+}
+
+test "an entry gives its leftovers, takings and profit" {
+  entry = laksa("50", "42").entries[monday]
+  expect entry.leftovers() == 8 and entry.takings() == 189.00 and entry.profit() == 89.00
+  expect not entry.is_sold_out()
+  expect laksa("50", "50").entries[monday].is_sold_out()
+  expect not laksa("0", "0").entries[monday].is_sold_out()
+}
+
+test "more can't be sold than was prepared, whichever is typed last" {
+  var dish = laksa("50", "42")
+  expect dish.enter(monday, :sold, "51") fails :oversold
+  expect dish.enter(monday, :prepared, "41") fails :oversold
+  expect dish == laksa("50", "42")
+
+  dish.erase(monday, :prepared)
+  expect dish.enter(monday, each(:sold, :cost, :price), "1") fails :nothing_prepared
+}
+
+test "a file can't say that more was sold than prepared" {
+  saved = json.encode(Book { dishes: [laksa("50", "42")] })
+  expect json.decode_saved<Book>(saved.replace("42", "51")) fails json.Error { .. }
+}
+
+test "a new price on the menu leaves old entries alone" {
+  var book = Book { dishes: [laksa("50", "42")] }
+  book.put_recipe(0, Recipe { ..recipe_named("Laksa"), price: 6 })
+  expect book.dishes[0].entries[monday].price == 4.50
+
+  book.dishes[0].erase(monday, :price)
+  expect book.dishes[0].entries[monday].price == 6
+}
+
+test "each mark is turned on and off by itself" {
+  var book = Book {}
+  for mark in Mark.all { book.toggle(monday, mark) }
+  book.toggle(monday, :holiday)
+  expect book.marks_on(monday) == Marks { is_rainy: true, is_closed: true }
+}
+
+test "a book is the same after it's saved and read back" (book: Book) {
+  expect json.decode_saved<Book>(json.pretty(json.encode(book))) == book
 }
