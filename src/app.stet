@@ -1,5 +1,8 @@
 // The state of the interface, and what the hawker can do to it. There are no ports here.
-import ./book { Book, Recipe, Refusal, parse_batch, parse_name, parse_portions, parse_price }
+import time { Date }
+import ./book {
+  Book, Figure, Mark, Recipe, Refusal, parse_batch, parse_name, parse_portions, parse_price,
+}
 
 // The text in the dialog for a dish. `index` is none for a new one.
 pub data DishForm {
@@ -12,8 +15,25 @@ pub data DishForm {
 
 pub type Dialog = dish(DishForm) | capacity(Text) | removal
 
+pub table Screen | title: Str {
+  days           | "Days"
+  menu           | "Menu"
+}
+
 pub type Action =
+  | show(Screen)
   | select(Size)
+  | next_figure
+  | previous_figure
+  | next_day
+  | previous_day
+  | reset_day
+  | toggle(Mark)
+  | type_char(Char)
+  | backspace
+  | finish_typing
+  | enter
+  | erase
   | add_dish
   | edit_dish
   | remove_dish
@@ -21,13 +41,23 @@ pub type Action =
   | confirm
   | cancel
 
+// The longest figure is a price such as 999.99.
+const max_typed_size = 6
+
 pub type App {
   // The state is copied at each key, so the book, which grows for years, is shared.
   pub readonly book: Frozen<Book>,
   // How many times the book has changed.
   pub readonly revision: Size = 0,
+  pub today: Date,
+  pub readonly screen: Screen,
+  // The day whose figures are being entered.
+  pub readonly day: Date,
   // The selected dish, or 0 if there are none.
   pub readonly row: Size = 0,
+  pub readonly figure: Figure = :prepared,
+  // What's been typed in the selected cell, and isn't in the book yet.
+  pub readonly typed: Text = "",
   pub dialog: Dialog? = none,
   // Why the last action was refused.
   pub readonly warning: Text = "",
@@ -35,9 +65,10 @@ pub type App {
   pub save_problem: Text? = none,
 }
 
-pub fn App.new(take book: Book) -> App {
+pub fn App.new(take book: Book, today: Date) -> App {
   dialog: Dialog? = if book.capacity == 0 { :capacity("") } else { none }
-  App { book: Frozen.of(book), dialog }
+  screen: Screen = if book.dishes.is_empty() or dialog is not none { :menu } else { :days }
+  App { book: Frozen.of(book), today, screen, day: today, dialog }
 }
 
 pub fn App.act(edit self, action: Action) {
@@ -46,15 +77,30 @@ pub fn App.act(edit self, action: Action) {
 }
 
 fn App.apply(edit self, action: Action) {
+  // As in a spreadsheet, leaving a cell enters what was typed there, unless that's refused.
+  if action is not :type_char(_) | :backspace | :erase | :cancel { @finish_typing() }
+
   has_dish = not @book.dishes.is_empty()
   match action {
+    :show(screen) => @screen = screen
     :select(row) => if row < @book.dishes.size { @row = row }
+    :next_figure => @figure = Figure.all.get(Int(@figure) + 1) else @figure
+    :previous_figure => @figure = Figure.all.get(Int(@figure) - 1) else @figure
+    :next_day => @go_to(@day.plus_days(1) else return)
+    :previous_day => @go_to(@day.plus_days(-1) else return)
+    :reset_day => @go_to(copy @today)
+    :toggle(mark) => @toggle(mark)
+    :type_char(char) => if has_dish { @type_char(char) }
+    :backspace => _ = @typed.pop()
+    :finish_typing => {}
+    :enter => if has_dish { @advance() }
+    :erase => if has_dish { @erase() }
     :add_dish => @dialog = :dish(DishForm {})
     :edit_dish => if has_dish { @dialog = :dish(form_for(@row, @book.dishes[@row].recipe)) }
     :remove_dish => if has_dish { @dialog = :removal }
     :edit_capacity => @dialog = :capacity("")
     :confirm => @confirm()
-    :cancel => @dialog = none
+    :cancel => (@dialog, @typed) = (none, "")
   }
 }
 
@@ -64,6 +110,55 @@ fn App.change(edit self, update: fn(edit Book) fails Refusal) {
   update(edit changed)
   @book = Frozen.of(changed)
   @revision += 1
+}
+
+fn App.go_to(edit self, date: Date) {
+  if date > @today { fail Refusal.future_day }
+  @day = date
+}
+
+fn App.toggle(edit self, mark: Mark) {
+  date = @day
+  @change((edit book) => book.toggle(date, mark))
+}
+
+fn App.require_open(self) {
+  if @book.marks_on(@day).is_closed { fail Refusal.day_closed }
+}
+
+fn App.type_char(edit self, char: Char) {
+  @require_open()
+  if @typed.size < max_typed_size { @typed.push_char(char) }
+}
+
+fn App.finish_typing(edit self) {
+  if @typed.is_empty() { return }
+  row = @row
+  date = @day
+  figure = @figure
+  text = copy @typed
+  @change((edit book) => book.dishes[row].enter(date, figure, text))
+  @typed.clear()
+}
+
+// Goes from prepared to sold, and on to the next dish, which is the order that she counts in.
+fn App.advance(edit self) {
+  if @figure == :prepared {
+    @figure = :sold
+  } else {
+    @row = (@row + 1) % @book.dishes.size
+    if @figure == :sold { @figure = :prepared }
+  }
+}
+
+// Erases what's being typed, or else the figure itself.
+fn App.erase(edit self) {
+  if not @typed.is_empty() { return @typed.clear() }
+  @require_open()
+  row = @row
+  date = @day
+  figure = @figure
+  @change((edit book) => book.dishes[row].erase(date, figure))
 }
 
 fn App.confirm(edit self) {

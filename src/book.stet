@@ -44,6 +44,7 @@ pub table Refusal  | message: Str {
   oversold         | "You can't sell more than you prepared."
   nothing_prepared | "Enter the portions prepared first."
   day_closed       | "The stall is marked closed on this day. Press c to open it."
+  future_day       | "That day hasn't come yet."
 }
 
 pub fn parse_portions(text: Str) -> Portions {

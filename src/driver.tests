@@ -1,24 +1,40 @@
 // Runs the view with no terminal, for the screens' tests.
+import time { Date }
 import extra/term_ui as ui
 import ./app { App }
-import ./book { Book }
+import ./book { Book, Dish, Recipe }
 import ./view
 
 pub const up = "\x1b[A"
 pub const down = "\x1b[B"
+pub const right = "\x1b[C"
+pub const left = "\x1b[D"
 pub const delete = "\x1b[3~"
 pub const escape = "\x1b"
 pub const clear_field = "\x15"
 
+// Today, in these tests.
+pub const friday = Date { year: 2027, month: 1, day: 8 }
+
+pub fn two_dishes() -> Book {
+  Book {
+    capacity: 200,
+    dishes: [
+      Dish { recipe: Recipe { name: "Laksa", cost: 2, price: 5, batch: 10 } },
+      Dish { recipe: Recipe { name: "Otah", cost: 0.50, price: 1.50, batch: 25 } },
+    ],
+  }
+}
+
 pub data Driver { app: App, session: ui.Session }
 
 pub fn Driver.new(take book: Book) -> Driver {
-  Driver { app: App.new(book), session: ui.Session.new((80, 24)) }
+  Driver { app: App.new(book, friday), session: ui.Session.new((80, 24)) }
 }
 
 // Types the keys, and returns the text on the screen.
 pub fn Driver.press(edit self, keys: Str) -> Text {
-  @session.send_keys(keys)
+  @session.send_keys(keys, uses_alt: false)
   @session.render((edit provider) => with ui.View = edit provider { view.show(edit @app) }).text()
 }
 

@@ -4,7 +4,10 @@
 import cli
 import io
 import screen_io { ScreenIo }
+import system
 import terminal
+import time { Date }
+import zone { Zone }
 import extra/term_ui as ui
 import ./app { App }
 import ./storage
@@ -18,11 +21,12 @@ Options is cli.Cli { folder as "FOLDER" }
 // How long the program has to finish after a signal such as SIGTERM.
 const time_to_stop = 5s
 const retry_interval = 3s
+const calendar_interval = 1m
 
 type Failure { message: LogLine }
 
 // `tried_revision` is the last one that a save was tried for.
-type State { app: App, tried_revision: Size = 0 }
+type State { app: App, zone: Zone, tried_revision: Size = 0 }
 
 fn State.is_saved(self) -> Bool {
   @tried_revision == @app.revision and @app.save_problem is none
@@ -38,6 +42,13 @@ fn autosave(folder: Path, edit state: State) {
   storage.save(folder, state.app.book.value) catch e { state.app.save_problem = "{e}" }
 }
 
+fn today_in(local: Zone) -> Date { local.to_local(Clock.now()).date }
+
+// The sheet may be left open overnight.
+fn follow_calendar(edit state: State) {
+  if ui.every("calendar", calendar_interval) { state.app.today = today_in(state.zone) }
+}
+
 // Takes over the terminal, runs the view until it ends, and then puts the terminal back.
 fn run_on_screen(folder: Path, edit state: State) -> ui.Ending {
   (ending, received) = terminal.full_screen(time_to_stop, screen => with ScreenIo = screen.io() {
@@ -45,6 +56,7 @@ fn run_on_screen(folder: Path, edit state: State) -> ui.Ending {
     options = ui.Options { uses_alt: false }
     ui.run(edit state, options, (edit draft, edit provider) => with ui.View = edit provider {
       autosave(folder, edit draft)
+      follow_calendar(edit draft)
       view.show(edit draft.app)
     })
   })
@@ -72,7 +84,11 @@ fn run(folder: Path) -> ui.Ending {
   }
 
   book = storage.load(folder) catch e { fail Failure { message: "can't read sheet.json: {e}" } }
-  var state = State { app: App.new(book) }
+  local = zone.local(system.time_zone()) catch e {
+    fail Failure { message: system.unquoted_line("{e}") }
+  }
+
+  var state = State { app: App.new(book, today_in(local)), zone: local }
   ending = run_on_screen(folder, edit state) catch e {
     save_or_print(folder, state)
     fail Failure { message: "can't use the terminal: {e}" }

@@ -11,13 +11,15 @@ const columns = [
   ui.TableColumn { title: "Batch", width: :fixed(8), align: :right },
 ]
 
+pub const help = ["↑↓ dish  n new dish  Enter change it  Del remove it", "c capacity"]
+
 pub fn show(edit app: App) {
   ui.label(
     "The stall can prepare {app.book.capacity.with_noun("portion", "portions")} a day.",
     strong,
   )
   ui.label("")
-  bind(edit app, :char('n'), :add_dish, "new dish")
+  bind(edit app, :char('n'), :add_dish)
   if app.book.dishes.is_empty() {
     ui.text("There are no dishes yet. Press n to add one.")
     ui.spacer()
@@ -27,11 +29,11 @@ pub fn show(edit app: App) {
       columns,
       (shown, row, column) => cell(shown.book.dishes[row].recipe, column),
     )
-    bind(edit app, :enter, :edit_dish, "change")
-    bind(edit app, :delete, :remove_dish, "remove")
+    bind(edit app, :enter, :edit_dish)
+    bind(edit app, :delete, :remove_dish)
   }
 
-  bind(edit app, :char('c'), :edit_capacity, "capacity")
+  bind(edit app, :char('c'), :edit_capacity)
 }
 
 fn cell(recipe: Recipe, column: Size) {

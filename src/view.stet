@@ -1,20 +1,58 @@
-// What's around every screen: the title, the message line and the keys.
+// What's around every screen: the tabs, the messages and the help.
 import extra/term_ui as ui
-import ./app { App }
+import extra/tui { Style }
+import ./app { App, Screen }
+import ./days_screen
 import ./menu_screen
-import ./widgets { alarm, strong }
+import ./widgets { alarm, bind, muted, strong }
 
 // This runs again after every key or timer, so the state changes only inside a handler.
 pub fn show(edit app: App) {
   ui.column(height: :fill, padding: (1, 0), () => {
-    ui.label("Morning prep sheet", strong)
+    tab_bar(edit app)
     ui.separator()
-    menu_screen.show(edit app)
-    if app.save_problem is some(problem) { ui.text("NOT SAVED: {problem}", alarm) }
-    if app.dialog is none { ui.text(app.warning, alarm) }
-    if ui.is_pressed(:char('q'), help: "quit") { ui.quit() }
-    ui.key_help()
+    if app.book.dishes.is_empty() and app.screen != :menu {
+      ui.text("There are no dishes yet. Press m for the menu, and add one there.")
+      ui.spacer()
+    } else {
+      match app.screen {
+        :days => days_screen.show(edit app)
+        :menu => menu_screen.show(edit app)
+      }
+    }
+
+    footer(app)
+    if ui.is_pressed(:char('q')) {
+      app.act(:finish_typing)
+      if app.typed.is_empty() { ui.quit() }
+    }
   })
 
   menu_screen.show_dialog(edit app)
+}
+
+// Each screen's key is the first letter of its name.
+fn tab_bar(edit app: App) {
+  ui.row(gap: 1, () => {
+    ui.label("Morning prep sheet", strong)
+    ui.spacer()
+    for screen in Screen.all {
+      key = Char(screen.name[0])
+      ui.label(" {key} {screen.title} ", Style { reverse: screen == app.screen })
+      bind(edit app, :char(key), :show(screen))
+    }
+
+    ui.label(" q Quit")
+  })
+}
+
+fn footer(app: App) {
+  if app.save_problem is some(problem) { ui.text("NOT SAVED: {problem}", alarm) }
+  ui.label(if app.dialog is none { app.warning[..] } else { "" }, alarm)
+  help = match app.screen {
+    :days => days_screen.help
+    :menu => menu_screen.help
+  }
+
+  for line in help { ui.label(line, muted) }
 }

@@ -1,11 +1,14 @@
 // The styles and small pieces that the screens share.
+import time { Date }
 import extra/term_ui as ui
 import extra/tui { Key, Style }
 import ./app { Action, App }
+import ./wording
 
 pub const plain = Style {}
 pub const muted = Style { dim: true }
 pub const strong = Style { bold: true }
+pub const caution = Style { color: :yellow }
 pub const alarm = Style { color: :red, bold: true }
 
 pub fn bind(edit app: App, key: Key, action: Action, help: Str = "") {
@@ -20,3 +23,45 @@ pub fn dish_table(edit app: App, columns: [ui.TableColumn], cell: fn(App, Size, 
 }
 
 pub fn number_cell(text: Str, style: Style = plain) { ui.label(text, style: style, align: :right) }
+
+// A cell that she can type in. Brackets mark the selected one, so that it shows without color.
+pub fn input_cell(app: App, value: Str, is_selected: Bool, style: Style = plain) {
+  if not is_selected { return number_cell("{value} ", style) }
+  number_cell(if app.typed.is_empty() { "[{value}]" } else { "[{app.typed}_]" }, strong)
+}
+
+pub fn typing_keys(edit app: App, chars: Str) {
+  for char in chars.chars { bind(edit app, :char(char), :type_char(char)) }
+  bind(edit app, :backspace, :backspace)
+  bind(edit app, :escape, :cancel)
+  bind(edit app, :enter, :enter)
+  bind(edit app, :delete, :erase)
+}
+
+// Shows a date and its marks, and takes the keys that change them.
+pub fn date_bar(edit app: App, date: Date) {
+  marks = app.book.marks_on(date)
+  ui.row(gap: 2, () => {
+    ui.label("{wording.long_date(date)}, {wording.relative_day(date, app.today)}", strong)
+    ui.spacer()
+    check_box("rain", marks.is_rainy)
+    check_box("holiday", marks.is_holiday)
+    check_box("closed", marks.is_closed)
+  })
+
+  ui.label("")
+  bind(edit app, :char('['), :previous_day)
+  bind(edit app, :char(']'), :next_day)
+  bind(edit app, :char('t'), :reset_day)
+  bind(edit app, :char('r'), :toggle(:rain))
+  bind(edit app, :char('h'), :toggle(:holiday))
+  bind(edit app, :char('c'), :toggle(:closed))
+}
+
+fn check_box(title: Str, is_on: Bool) {
+  if is_on {
+    ui.label("[x] {title}", Style { color: :cyan, bold: true })
+  } else {
+    ui.label("[ ] {title}", muted)
+  }
+}

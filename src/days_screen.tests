@@ -1,0 +1,61 @@
+import ./driver { Driver, delete, down, escape, friday, left, right, two_dishes }
+
+test "a day is entered with digits and Enter alone" {
+  var driver = Driver.new(two_dishes())
+  expect driver.line_after("60\r52\r50\r50\r", "Laksa") == "Laksa [60] 52 2.00 5.00 8 $260.00"
+  expect driver.line_after("", "Otah") == "Otah 50 50 0.50 1.50 sold out $75.00"
+  expect driver.line_after("", "Profit") == "Left over 8 Takings $335.00 Profit $190.00"
+}
+
+test "the portions prepared can be entered in the morning, and the sales later" {
+  var driver = Driver.new(two_dishes())
+  expect driver.line_after("60{down}", "Laksa") == "Laksa 60 - 2.00 5.00"
+  expect driver.line_after("", "Profit") == "Left over 0 Takings $0.00 Profit $0.00"
+}
+
+test "a day can have its own cost and price" {
+  var driver = Driver.new(two_dishes())
+  expect driver.line_after("60\r50{right}2.2{right}5.5{left}", "Laksa")
+    == "Laksa 60 50 [2.20] 5.50 10 $275.00"
+}
+
+test "a figure that's refused stays in its cell, to be corrected" {
+  var driver = Driver.new(two_dishes())
+  screen = driver.press("60\r611{each("\r", down, "[", "m", "q")}")
+  expect screen.contains("more than you prepared") and screen.contains("[611_]")
+  expect not driver.session.has_quit()
+  expect driver.line_after("\x7f\x7f\r", "Laksa") == "Laksa 60 6 2.00 5.00 54 $30.00"
+}
+
+test "what was typed belongs to the day and dish that it was typed for" {
+  var driver = Driver.new(two_dishes())
+  _ = driver.press("60{each(down, "[", "m", "q")}")
+  expect driver.app.book.dishes[0].entries[friday].prepared == 60
+  expect driver.app.book.dishes.sum(dish => dish.entries.size) == 1
+}
+
+test "Escape drops what's being typed, and Delete erases a figure" {
+  var driver = Driver.new(two_dishes())
+  expect driver.line_after("60\r50{left}7{escape}{right}{delete}", "Laksa")
+    == "Laksa 60 [-] 2.00 5.00"
+  expect driver.line_after("{left}{delete}", "Laksa") == "Laksa [-] - - -"
+}
+
+test "she can go back to any day, but not past today" {
+  var driver = Driver.new(two_dishes())
+  expect driver.press("[").contains("Thursday 7 Jan 2027, yesterday")
+  expect driver.press("[[t").contains("Friday 8 Jan 2027, today")
+  expect driver.press("]").contains("hasn't come yet") and driver.app.day == friday
+}
+
+test "marks belong to one day" {
+  var driver = Driver.new(two_dishes())
+  expect driver.press("rh").contains("[x] rain  [x] holiday  [ ] closed")
+  expect driver.press("[").contains("[ ] rain  [ ] holiday  [ ] closed")
+}
+
+test "a closed day takes no figures, and keeps those that it had" {
+  var driver = Driver.new(two_dishes())
+  expect driver.press("60\rc{each("5", delete)}").contains("marked closed")
+  expect driver.line_after("c", "Laksa") == "Laksa 60 [-] 2.00 5.00"
+}
