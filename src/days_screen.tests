@@ -1,4 +1,5 @@
-import ./driver { Driver, delete, down, escape, friday, left, right, two_dishes }
+import ./driver { Driver, delete, down, escape, left, right }
+import ./fixtures { friday, two_dishes }
 
 test "a day is entered with digits and Enter alone" {
   var driver = Driver.new(two_dishes())

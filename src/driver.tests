@@ -1,8 +1,8 @@
 // Runs the view with no terminal, for the screens' tests.
-import time { Date }
 import extra/term_ui as ui
 import ./app { App }
-import ./book { Book, Dish, Recipe }
+import ./book { Book }
+import ./fixtures { friday }
 import ./view
 
 pub const up = "\x1b[A"
@@ -12,19 +12,6 @@ pub const left = "\x1b[D"
 pub const delete = "\x1b[3~"
 pub const escape = "\x1b"
 pub const clear_field = "\x15"
-
-// Today, in these tests.
-pub const friday = Date { year: 2027, month: 1, day: 8 }
-
-pub fn two_dishes() -> Book {
-  Book {
-    capacity: 200,
-    dishes: [
-      Dish { recipe: Recipe { name: "Laksa", cost: 2, price: 5, batch: 10 } },
-      Dish { recipe: Recipe { name: "Otah", cost: 0.50, price: 1.50, batch: 25 } },
-    ],
-  }
-}
 
 pub data Driver { app: App, session: ui.Session }
 
