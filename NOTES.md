@@ -22,3 +22,6 @@
 - A day's entry takes the menu's cost and price when it's first made, and keeps them unless she types others. Erasing a cost or a price puts the menu's back, and erasing the portions prepared erases the entry.
 - Moving on from a cell, or pressing q, enters what was typed there. If that's refused, she stays in the cell. Escape and Ctrl-C drop it.
 - Only days before the one being planned count. A day counts for a dish only if some was prepared and the sales were entered. An open day that sold none of what was prepared is real zero demand.
+- Leftovers are worth nothing, and a customer who's turned away costs only that sale. A batch that would just break even isn't suggested.
+- What she types for a dish with too little history is set aside before the capacity is shared. What she types for any other dish doesn't move the suggestions.
+- When the capacity is shared, a trial batch is valued as if the days that sold out at the top would have sold all of it.

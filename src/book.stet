@@ -21,7 +21,12 @@ pub data Recipe { name: Name, cost: Price, price: Price, batch: BatchSize }
 pub data Entry { prepared: Portions, sold: Portions? = none, cost: Price, price: Price }
   where (sold else 0) <= prepared, "more was sold than prepared"
 
-pub data Dish { recipe: Recipe, entries: Map<Date, Entry> = Map() }
+// `wanted` has the quantities that she typed when she planned a day.
+pub data Dish {
+  recipe: Recipe,
+  entries: Map<Date, Entry> = Map(),
+  wanted: Map<Date, Portions> = Map(),
+}
 
 pub data Marks { is_rainy: Bool = false, is_holiday: Bool = false, is_closed: Bool = false }
 

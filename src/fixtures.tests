@@ -4,6 +4,7 @@ import ./book { Book, Dish, Entry, Portions, Recipe }
 
 // Today, in these tests.
 pub const friday = Date { year: 2027, month: 1, day: 8 }
+pub const saturday = Date { year: 2027, month: 1, day: 9 }
 
 pub fn two_dishes() -> Book {
   Book {
@@ -16,6 +17,19 @@ pub fn two_dishes() -> Book {
 }
 
 pub fn days_ago(days: Int) -> Date { friday.plus_days(-days) else panic("that's a date") }
+
+// Records a pair of (prepared, sold) for each of the Saturdays before tomorrow, the latest first.
+pub fn record_saturdays(edit dish: Dish, days: [(Portions, Portions)]) {
+  for week, (prepared, sold) in days { record(edit dish, days_ago(6 + 7 * week), prepared, sold) }
+}
+
+// Laksa has sold from 40 to 80, and otah has always sold out at 50.
+pub fn five_saturdays() -> Book {
+  var book = two_dishes()
+  record_saturdays(edit book.dishes[0], [(100, 40), (100, 50), (100, 60), (100, 70), (100, 80)])
+  record_saturdays(edit book.dishes[1], [(50, 50); 5])
+  book
+}
 
 pub fn record(edit dish: Dish, date: Date, prepared: Portions, sold: Portions?) {
   dish.entries[date] = Entry { prepared, sold, cost: dish.recipe.cost, price: dish.recipe.price }
