@@ -80,7 +80,7 @@ pub fn Demand.chance_after(self, served: Size) -> Chance { @chances[min(served, 
 // passes the most that was sold, and `high` that those sellouts would have sold everything.
 pub data Sales { low: Int, high: Int }
 
-pub fn Demand.expected_sales(self, prepared: Portions) -> Sales {
+pub fn Demand.expected_sales(self, prepared: Size) -> Sales {
   claim 0 <= result.low <= result.high <= prepared * certain
   claim if prepared <= @most_sold() or not @is_open_ended() { result.low == result.high }
 

@@ -1,0 +1,69 @@
+// The likely waste and takings of a plan, as averages over the estimated demand.
+import ./demand { Sales, certain }
+import ./plan { Line, Plan }
+
+// The two ends differ only if she prepares more than the sellouts can speak for.
+pub data Span { low: Int = 0, high: Int = 0 }
+
+// These are estimates, so waste is in whole portions, and the rest is in whole dollars.
+pub data Forecast {
+  waste: Span = Span {},
+  waste_cost: Span = Span {},
+  takings: Span = Span {},
+  profit: Span = Span {},
+}
+
+// Returns none if the dish is to be prepared, but its history is too thin.
+pub fn of_line(line: Line) -> Forecast? {
+  prepared = line.portions()
+  if prepared == 0 { return Forecast {} }
+
+  Sales { low, high } = (try line.demand).expected_sales(prepared)
+  whole = prepared * certain
+  outlay = whole * line.recipe.cost.units
+  price = line.recipe.price.units
+  cost = line.recipe.cost.units
+  Forecast {
+    waste: rounded(whole - high, whole - low, certain),
+    waste_cost: rounded((whole - high) * cost, (whole - low) * cost, 100 * certain),
+    takings: rounded(low * price, high * price, 100 * certain),
+    profit: rounded(low * price - outlay, high * price - outlay, 100 * certain),
+  }
+}
+
+// Adds up the dishes that have a forecast.
+pub fn of_plan(day: Plan) -> Forecast {
+  var total = Forecast {}
+  for line in day.lines {
+    each = of_line(line) else continue
+    total.waste.add(each.waste)
+    total.waste_cost.add(each.waste_cost)
+    total.takings.add(each.takings)
+    total.profit.add(each.profit)
+  }
+
+  total
+}
+
+fn rounded(low: Int, high: Int, unit: Int) -> Span {
+  Span { low: (low + unit / 2).floor_div(unit), high: (high + unit / 2).floor_div(unit) }
+}
+
+fn Span.add(edit self, other: Span) {
+  @low += other.low
+  @high += other.high
+}
+
+pub fn Span.portions(self) -> Text {
+  if @low == @high { "{@low}" } else { "{@low}-{@high}" }
+}
+
+pub fn Span.dollars(self) -> Text {
+  if @low == @high { return whole_dollars(@low) }
+  if @low < 0 { return "{whole_dollars(@low)} to {whole_dollars(@high)}" }
+  "${@low}-{@high}"
+}
+
+fn whole_dollars(amount: Int) -> Text {
+  if amount < 0 { "-${-amount}" } else { "${amount}" }
+}
