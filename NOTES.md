@@ -25,3 +25,5 @@
 - Leftovers are worth nothing, and a customer who's turned away costs only that sale. A batch that would just break even isn't suggested.
 - What she types for a dish with too little history is set aside before the capacity is shared. What she types for any other dish doesn't move the suggestions.
 - When the capacity is shared, a trial batch is valued as if the days that sold out at the top would have sold all of it.
+- A date has one set of marks, so rain that was marked in its plan is still marked on its day until she corrects it.
+- The forecast is for the whole batches that she'd prepare, and is rounded to whole portions and dollars. The total adds up the rounded figures.

@@ -1,8 +1,10 @@
 // The state of the interface, and what the hawker can do to it. There are no ports here.
 import time { Date }
 import ./book {
-  Book, Figure, Mark, Recipe, Refusal, parse_batch, parse_name, parse_portions, parse_price,
+  Book, Figure, Mark, Portions, Recipe, Refusal, parse_batch, parse_name, parse_portions,
+  parse_price,
 }
+import ./plan { Plan }
 
 // The text in the dialog for a dish. `index` is none for a new one.
 pub data DishForm {
@@ -17,8 +19,11 @@ pub type Dialog = dish(DishForm) | capacity(Text) | removal
 
 pub table Screen | title: Str {
   days           | "Days"
+  plan           | "Plan"
   menu           | "Menu"
 }
+
+pub type Step = Int where -1 <= it <= 1
 
 pub type Action =
   | show(Screen)
@@ -34,6 +39,7 @@ pub type Action =
   | finish_typing
   | enter
   | erase
+  | add_batches(Step)
   | add_dish
   | edit_dish
   | remove_dish
@@ -53,6 +59,9 @@ pub type App {
   pub readonly screen: Screen,
   // The day whose figures are being entered.
   pub readonly day: Date,
+  // The day that's being planned, and its plan, which is kept up to date while it's on the screen.
+  pub readonly plan_day: Date,
+  pub readonly plan: Frozen<Plan>,
   // The selected dish, or 0 if there are none.
   pub readonly row: Size = 0,
   pub readonly figure: Figure = :prepared,
@@ -68,12 +77,35 @@ pub type App {
 pub fn App.new(take book: Book, today: Date) -> App {
   dialog: Dialog? = if book.capacity == 0 { :capacity("") } else { none }
   screen: Screen = if book.dishes.is_empty() or dialog is not none { :menu } else { :days }
-  App { book: Frozen.of(book), today, screen, day: today, dialog }
+  plan_day = day_after(today)
+  first_plan = Frozen.of(plan.make(book, plan_day))
+  App { book: Frozen.of(book), today, screen, day: today, plan_day, plan: first_plan, dialog }
+}
+
+fn day_after(date: Date) -> Date { date.plus_days(1) else panic("it's the year 9999") }
+
+// The day that the screen is about.
+pub fn App.date(self) -> Date {
+  if @screen == :plan { @plan_day } else { @day }
 }
 
 pub fn App.act(edit self, action: Action) {
   @warning.clear()
+  before = @plan_inputs()
   @apply(action) catch refusal { @warning.add(refusal.message) }
+  if @screen == :plan and @plan_inputs() != before { @plan = Frozen.of(@current_plan()) }
+}
+
+// The plan is only worked out again when one of these changes.
+fn App.plan_inputs(self) -> (Screen, Size, Date, Text) { (@screen, @revision, @plan_day, @typed) }
+
+// A quantity counts as she types it, before it's in the book.
+fn App.current_plan(self) -> Plan {
+  if @typed.is_empty() { return plan.make(@book.value, @plan_day) }
+  portions = parse_portions(@typed) catch _ { return plan.make(@book.value, @plan_day) }
+  var draft = copy @book.value
+  draft.dishes[@row].wanted[@plan_day] = portions
+  plan.make(draft, @plan_day)
 }
 
 fn App.apply(edit self, action: Action) {
@@ -86,15 +118,16 @@ fn App.apply(edit self, action: Action) {
     :select(row) => if row < @book.dishes.size { @row = row }
     :next_figure => @figure = Figure.all.get(Int(@figure) + 1) else @figure
     :previous_figure => @figure = Figure.all.get(Int(@figure) - 1) else @figure
-    :next_day => @go_to(@day.plus_days(1) else return)
-    :previous_day => @go_to(@day.plus_days(-1) else return)
-    :reset_day => @go_to(copy @today)
+    :next_day => @go_to(@date().plus_days(1) else return)
+    :previous_day => @go_to(@date().plus_days(-1) else return)
+    :reset_day => if @screen == :plan { @plan_day = day_after(@today) } else { @day = @today }
     :toggle(mark) => @toggle(mark)
     :type_char(char) => if has_dish { @type_char(char) }
     :backspace => _ = @typed.pop()
     :finish_typing => {}
     :enter => if has_dish { @advance() }
     :erase => if has_dish { @erase() }
+    :add_batches(step) => if has_dish and @screen == :plan { @add_batches(step) }
     :add_dish => @dialog = :dish(DishForm {})
     :edit_dish => if has_dish { @dialog = :dish(form_for(@row, @book.dishes[@row].recipe)) }
     :remove_dish => if has_dish { @dialog = :removal }
@@ -113,17 +146,21 @@ fn App.change(edit self, update: fn(edit Book) fails Refusal) {
 }
 
 fn App.go_to(edit self, date: Date) {
-  if date > @today { fail Refusal.future_day }
-  @day = date
+  if @screen == :plan {
+    @plan_day = date
+  } else {
+    if date > @today { fail Refusal.future_day }
+    @day = date
+  }
 }
 
 fn App.toggle(edit self, mark: Mark) {
-  date = @day
+  date = @date()
   @change((edit book) => book.toggle(date, mark))
 }
 
 fn App.require_open(self) {
-  if @book.marks_on(@day).is_closed { fail Refusal.day_closed }
+  if @book.marks_on(@date()).is_closed { fail Refusal.day_closed }
 }
 
 fn App.type_char(edit self, char: Char) {
@@ -133,17 +170,36 @@ fn App.type_char(edit self, char: Char) {
 
 fn App.finish_typing(edit self) {
   if @typed.is_empty() { return }
-  row = @row
-  date = @day
-  figure = @figure
-  text = copy @typed
-  @change((edit book) => book.dishes[row].enter(date, figure, text))
+  if @screen == :plan {
+    @set_wanted(parse_portions(@typed))
+  } else {
+    (row, date, figure, text) = (@row, @day, @figure, copy @typed)
+    @change((edit book) => book.dishes[row].enter(date, figure, text))
+  }
+
   @typed.clear()
+}
+
+// With none, the dish goes back to the suggestion.
+fn App.set_wanted(edit self, portions: Portions?) {
+  (row, date) = (@row, @plan_day)
+  @change((edit book) => {
+    edit wanted = book.dishes[row].wanted
+    if portions is some(typed) { wanted[date] = typed } else { _ = wanted.swap_remove(date) }
+  })
+}
+
+fn App.add_batches(edit self, step: Step) {
+  @require_open()
+  line = @plan.lines[@row]
+  @set_wanted(
+    Portions.of((line.batches() + step) * line.recipe.batch) else fail Refusal.bad_portions
+  )
 }
 
 // Goes from prepared to sold, and on to the next dish, which is the order that she counts in.
 fn App.advance(edit self) {
-  if @figure == :prepared {
+  if @screen == :days and @figure == :prepared {
     @figure = :sold
   } else {
     @row = (@row + 1) % @book.dishes.size
@@ -155,9 +211,8 @@ fn App.advance(edit self) {
 fn App.erase(edit self) {
   if not @typed.is_empty() { return @typed.clear() }
   @require_open()
-  row = @row
-  date = @day
-  figure = @figure
+  if @screen == :plan { return @set_wanted(none) }
+  (row, date, figure) = (@row, @day, @figure)
   @change((edit book) => book.dishes[row].erase(date, figure))
 }
 

@@ -23,7 +23,7 @@ pub const help = [
 ]
 
 pub fn show(edit app: App) {
-  date_bar(edit app, copy app.day)
+  date_bar(edit app)
   typing_keys(edit app, "0123456789.")
   bind(edit app, :left, :previous_figure)
   bind(edit app, :right, :next_figure)

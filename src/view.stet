@@ -4,6 +4,7 @@ import extra/tui { Style }
 import ./app { App, Screen }
 import ./days_screen
 import ./menu_screen
+import ./plan_screen
 import ./widgets { alarm, bind, muted, strong }
 
 // This runs again after every key or timer, so the state changes only inside a handler.
@@ -17,6 +18,7 @@ pub fn show(edit app: App) {
     } else {
       match app.screen {
         :days => days_screen.show(edit app)
+        :plan => plan_screen.show(edit app)
         :menu => menu_screen.show(edit app)
       }
     }
@@ -51,6 +53,7 @@ fn footer(app: App) {
   ui.label(if app.dialog is none { app.warning[..] } else { "" }, alarm)
   help = match app.screen {
     :days => days_screen.help
+    :plan => plan_screen.help
     :menu => menu_screen.help
   }
 

@@ -1,5 +1,4 @@
 // The styles and small pieces that the screens share.
-import time { Date }
 import extra/term_ui as ui
 import extra/tui { Key, Style }
 import ./app { Action, App }
@@ -38,8 +37,9 @@ pub fn typing_keys(edit app: App, chars: Str) {
   bind(edit app, :delete, :erase)
 }
 
-// Shows a date and its marks, and takes the keys that change them.
-pub fn date_bar(edit app: App, date: Date) {
+// Shows the screen's date and its marks, and takes the keys that change them.
+pub fn date_bar(edit app: App) {
+  date = app.date()
   marks = app.book.marks_on(date)
   ui.row(gap: 2, () => {
     ui.label("{wording.long_date(date)}, {wording.relative_day(date, app.today)}", strong)

@@ -1,0 +1,84 @@
+// The Plan screen, where she tries out tomorrow's quantities.
+import extra/term_ui as ui
+import ./app { App }
+import ./forecast
+import ./plan { Line, Plan }
+import ./widgets {
+  alarm, bind, caution, date_bar, dish_table, input_cell, number_cell, plain, strong, typing_keys,
+}
+
+const columns = [
+  ui.TableColumn { title: "Dish" },
+  ui.TableColumn { title: "History", width: :fixed(12) },
+  ui.TableColumn { title: "Suggest", width: :fixed(7), align: :right },
+  ui.TableColumn { title: "Prepare ", width: :fixed(8), align: :right },
+  ui.TableColumn { title: "Batches", width: :fixed(7), align: :right },
+  ui.TableColumn { title: "Waste", width: :fixed(7), align: :right },
+  ui.TableColumn { title: "Takings", width: :fixed(11), align: :right },
+]
+
+pub const help = [
+  "0-9 type  + - a batch  Del use the suggestion  ↑↓ dish",
+  "r rain  h holiday  c closed  [ ] day  t tomorrow",
+]
+
+pub fn show(edit app: App) {
+  date_bar(edit app)
+  typing_keys(edit app, "0123456789")
+  for char in "+=".chars { bind(edit app, :char(char), :add_batches(1)) }
+  bind(edit app, :char('-'), :add_batches(-1))
+
+  if app.book.marks_on(app.plan_day).is_closed {
+    ui.text("The stall is closed on this day, so there's nothing to prepare.")
+    ui.spacer()
+  } else {
+    dish_table(edit app, columns, cell)
+    totals(app.plan.value)
+  }
+}
+
+fn cell(app: App, row: Size, column: Size) {
+  line = app.plan.lines[row]
+  match column {
+    0 => ui.label(line.recipe.name)
+    1 => match line.evidence {
+      :too_thin => ui.label("too thin", caution)
+      :always_sold_out => ui.label("all sold out", caution)
+      :enough => ui.label("{line.history.days.size} days")
+    }
+    2 => number_cell(suggestion(line))
+    3 => input_cell(
+      app,
+      "{line.portions()}",
+      row == app.row,
+      if line.wanted is none { plain } else { strong },
+    )
+    4 => number_cell("{line.batches()}×{line.recipe.batch}")
+    5 => number_cell(forecast.of_line(line)?.waste.portions() else "?")
+    else => number_cell(forecast.of_line(line)?.takings.dollars() else "?")
+  }
+}
+
+fn suggestion(line: Line) -> Text {
+  if line.evidence == :too_thin { return "-" }
+  if line.is_trial() { "try {line.suggested()}" } else { "{line.suggested()}" }
+}
+
+fn totals(day: Plan) {
+  excess = day.portions() - day.capacity
+  unknown = day.lines.count(line => forecast.of_line(line) is none)
+  ui.row(gap: 2, () => {
+    ui.label("{day.portions()} of {day.capacity} portions", strong)
+    if excess > 0 { ui.label("{excess} over capacity", alarm) }
+    if unknown > 0 {
+      ui.label("No forecast for {unknown.with_noun("dish", "dishes")}", caution)
+    }
+  })
+
+  total = forecast.of_plan(day)
+  ui.label(
+    "Likely waste {total.waste.portions()} ({total.waste_cost.dollars()})   "
+      + "Takings {total.takings.dollars()}   Profit {total.profit.dollars()}",
+    strong,
+  )
+}

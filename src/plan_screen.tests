@@ -1,0 +1,56 @@
+import ./driver { Driver, delete, down, escape }
+import ./fixtures { five_saturdays, two_dishes }
+
+fn planning() -> Driver {
+  var driver = Driver.new(five_saturdays())
+  expect driver.press("p").contains("Saturday 9 Jan 2027, tomorrow")
+  driver
+}
+
+test "the plan starts from the suggestions" {
+  var driver = planning()
+  expect driver.line_after("", "Laksa") == "Laksa 5 days 60 [60] 6×10 6 $270"
+  expect driver.line_after("", "Otah") == "Otah all sold out try 75 75 3×25 0-25 $75-113"
+  expect driver.line_after("", "portions") == "135 of 200 portions"
+  expect driver.line_after("", "Likely")
+    == "Likely waste 6-31 ($12-25) Takings $345-383 Profit $188-225"
+}
+
+test "the forecast follows each digit, in whole batches" {
+  var driver = planning()
+  expect driver.line_after("7", "Laksa") == "Laksa 5 days 60 [7_] 1×10 0 $50"
+  expect driver.line_after("5", "Laksa") == "Laksa 5 days 60 [75_] 8×10 20 $300"
+  expect driver.line_after("\r", "Laksa") == "Laksa 5 days 60 80 8×10 20 $300"
+}
+
+test "Escape and Delete go back to the suggestion" {
+  var driver = planning()
+  expect driver.line_after(each("75{escape}", "75\r\r{delete}"), "Laksa")
+    == "Laksa 5 days 60 [60] 6×10 6 $270"
+}
+
+test "plus and minus step by a batch, even from a quantity that's being typed" {
+  var driver = planning()
+  expect driver.line_after("++-", "Laksa").contains("[70] 7×10")
+  expect driver.line_after("15+", "Laksa").contains("[30] 3×10")
+  expect driver.line_after("----", "Laksa").contains("[0] 0×10")
+}
+
+test "going over the capacity is shown" {
+  var driver = planning()
+  expect driver.line_after("130", "portions") == "205 of 200 portions 5 over capacity"
+}
+
+test "thin history has no suggestion or forecast" {
+  var driver = Driver.new(two_dishes())
+  expect driver.line_after("p40{down}", "Laksa") == "Laksa too thin - 40 4×10 ? ?"
+  expect driver.press("").contains("No forecast for 1 dish")
+}
+
+test "the plan follows the marks, the day and the menu" {
+  var driver = planning()
+  expect driver.line_after("r", "Laksa").contains("too thin")
+  expect driver.line_after("r[", "Laksa").contains("too thin")
+  expect driver.line_after("tmc50\rp", "portions") == "50 of 50 portions"
+  expect driver.press("c").contains("nothing to prepare")
+}
