@@ -32,7 +32,7 @@ pub fn show(edit app: App) {
     ui.text("The stall was closed. This day is left out of every estimate.")
     ui.spacer()
   } else {
-    dish_table(edit app, columns, cell)
+    dish_table(edit app, columns, :fill, cell)
     totals(app)
   }
 }

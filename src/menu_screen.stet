@@ -27,6 +27,7 @@ pub fn show(edit app: App) {
     dish_table(
       edit app,
       columns,
+      :fill,
       (shown, row, column) => cell(shown.book.dishes[row].recipe, column),
     )
     bind(edit app, :enter, :edit_dish)

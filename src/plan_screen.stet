@@ -1,10 +1,13 @@
 // The Plan screen, where she tries out tomorrow's quantities.
 import extra/term_ui as ui
 import ./app { App }
+import ./demand_chart
+import ./explanation
 import ./forecast
 import ./plan { Line, Plan }
 import ./widgets {
-  alarm, bind, caution, date_bar, dish_table, input_cell, number_cell, plain, strong, typing_keys,
+  alarm, bind, caution, date_bar, table_with_details, muted, input_cell, number_cell, plain, strong,
+  typing_keys,
 }
 
 const columns = [
@@ -32,8 +35,10 @@ pub fn show(edit app: App) {
     ui.text("The stall is closed on this day, so there's nothing to prepare.")
     ui.spacer()
   } else {
-    dish_table(edit app, columns, cell)
-    totals(app.plan.value)
+    table_with_details(edit app, columns, cell, shown => {
+      totals(shown.plan.value)
+      reasons(shown)
+    })
   }
 }
 
@@ -81,4 +86,29 @@ fn totals(day: Plan) {
       + "Takings {total.takings.dollars()}   Profit {total.profit.dollars()}",
     strong,
   )
+}
+
+fn reasons(app: App) {
+  line = app.plan.lines[app.row]
+  kind = explanation.kind_of_days(line.history, app.plan_day, app.book.marks_on(app.plan_day))
+  ui.panel("{line.recipe.name} on {kind}", height: :fill, padding: (1, 0), () => {
+    ui.row(height: :fill, gap: 2, () => {
+      ui.column(width: :fill, () => {
+        ui.text(explanation.advice(line), if line.evidence == :enough { plain } else { caution })
+        if not line.history.days.is_empty() {
+          ui.label("Sold, latest first (+ sold out):", muted)
+          ui.text(explanation.past_sales(line.history), muted)
+        }
+      })
+
+      if line.demand is some(known) {
+        ui.column(width: :fill, () => {
+          ui.label("Chance that each portion sells", muted, :right)
+          ui.canvas(
+            (edit frame) => demand_chart.draw(edit frame, known, line.portions(), line.recipe.batch)
+          )
+        })
+      }
+    })
+  })
 }

@@ -54,3 +54,11 @@ test "the plan follows the marks, the day and the menu" {
   expect driver.line_after("tmc50\rp", "portions") == "50 of 50 portions"
   expect driver.press("c").contains("nothing to prepare")
 }
+
+test "the panel explains the selected dish" {
+  var driver = planning()
+  screen = driver.press(down)
+  expect screen.contains("Otah on dry Saturdays") and screen.contains("Always sold out")
+  expect screen.contains("50+ 50+ 50+ 50+ 50+") and screen.contains("75▲")
+  expect driver.press("r").contains("History is too thin")
+}

@@ -15,10 +15,39 @@ pub fn bind(edit app: App, key: Key, action: Action, help: Str = "") {
 }
 
 // A table with a row for each dish. `cell` draws a dish's column.
-pub fn dish_table(edit app: App, columns: [ui.TableColumn], cell: fn(App, Size, Size)) {
+pub fn dish_table(
+  edit app: App,
+  columns: [ui.TableColumn],
+  height: ui.Length,
+  cell: fn(App, Size, Size),
+) {
   count = app.book.dishes.size
-  row = ui.table_list("dishes", columns, count, app.row, (at, column) => cell(app, at, column))
+  row = ui.table_list(
+    "dishes",
+    columns,
+    count,
+    app.row,
+    height: height,
+    (at, column) => cell(app, at, column),
+  )
   if row != app.row { app.act(:select(row)) }
+}
+
+// The rows that a panel about the selected dish needs, with the totals above it.
+const detail_rows = 11
+
+// Shows the table above the details, which get the rest of the screen. A long menu scrolls.
+pub fn table_with_details(
+  edit app: App,
+  columns: [ui.TableColumn],
+  cell: fn(App, Size, Size),
+  details: fn(App),
+) {
+  ui.with_size((_, rows) => {
+    height = min(app.book.dishes.size + 1, max(rows - detail_rows, 4))
+    dish_table(edit app, columns, :fixed(height), cell)
+    details(app)
+  })
 }
 
 pub fn number_cell(text: Str, style: Style = plain) { ui.label(text, style: style, align: :right) }

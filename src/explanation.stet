@@ -1,0 +1,52 @@
+// Says in words where a dish's suggestion comes from, and how far to trust it.
+import time { Date }
+import ./book { Marks }
+import ./history { History, min_days }
+import ./plan { Line }
+import ./wording
+
+// Names the similar days, as in "dry Saturdays".
+pub fn kind_of_days(similar: History, date: Date, marks: Marks) -> Text {
+  kind: Text = match similar.likeness {
+    :same_weekday => if marks.is_holiday { "holidays" } else { "{wording.weekday_name(date)}s" }
+    :same_kind => if history.is_day_off(date, marks) {
+      "weekends and holidays"
+    } else {
+      "working days"
+    }
+  }
+
+  "{if marks.is_rainy { "rainy" } else { "dry" }} {kind}"
+}
+
+// The sales of the similar days, the latest first. A plus marks a sellout.
+pub fn past_sales(similar: History) -> Text {
+  similar.days
+    .map(day => "{day.observation.sold}{if day.observation.is_sold_out { "+" } else { "" }}")
+    .join(" ")
+}
+
+pub fn advice(line: Line) -> Text {
+  count = line.history.days.size
+  known = line.demand
+    else return "History is too thin: {count} of the {min_days} similar days needed. Type your own quantity."
+
+  var sentences = List<Text>()
+  if line.evidence == :always_sold_out {
+    sentences.push("Always sold out: demand reached at least {known.most_sold()}.")
+  } else if known.is_open_ended() {
+    sentences.push("The best day sold out at {known.most_sold()}, so demand may go higher.")
+  }
+
+  if line.ideal_batches == 0 {
+    sentences.push("Not even one batch is likely to cover its cost.")
+  } else if line.suggested_batches < line.ideal_batches {
+    sentences.push("With more capacity, it would be {line.ideal_batches * line.recipe.batch}.")
+  } else if line.is_trial() {
+    sentences.push("Try {line.suggested()} to find out more.")
+  } else {
+    sentences.push("A batch past {line.suggested()} isn't likely to earn more than it costs.")
+  }
+
+  sentences.join(" ")
+}

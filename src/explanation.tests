@@ -1,0 +1,35 @@
+import ./book { Book }
+import ./fixtures { days_ago, five_saturdays, friday, record_saturdays, saturday, two_dishes }
+
+fn advice_for(book: Book, dish: Size) -> Text { advice(plan.make(book, saturday).lines[dish]) }
+
+test "it says when history is too thin, or always sold out" {
+  expect advice_for(two_dishes(), 0).starts_with("History is too thin: 0 of the 5 similar days")
+  expect advice_for(five_saturdays(), 1)
+    == "Always sold out: demand reached at least 50. Try 75 to find out more."
+}
+
+test "it says why the suggestion isn't higher" {
+  var book = five_saturdays()
+  expect advice_for(book, 0) == "A batch past 60 isn't likely to earn more than it costs."
+  book.capacity = 100
+  expect advice_for(book, 0) == "With more capacity, it would be 60."
+  book.dishes[0].recipe.cost = 6
+  expect advice_for(book, 0) == "Not even one batch is likely to cover its cost."
+}
+
+test "it says when only the best day sold out" {
+  var book = five_saturdays()
+  record_saturdays(edit book.dishes[0], [(90, 90)])
+  expect advice_for(book, 0).starts_with("The best day sold out at 90, so demand may go higher.")
+  expect past_sales(history.similar_days(book, book.dishes[0], saturday)) == "90+ 50 60 70 80"
+}
+
+test "the similar days are named" {
+  weekday = History { likeness: :same_weekday, days: [] }
+  kind = History { likeness: :same_kind, days: [] }
+  expect kind_of_days(weekday, saturday, Marks {}) == "dry Saturdays"
+  expect kind_of_days(weekday, friday, Marks { is_holiday: true }) == "dry holidays"
+  expect kind_of_days(kind, friday, Marks { is_rainy: true }) == "rainy working days"
+  expect kind_of_days(kind, days_ago(5), Marks {}) == "dry weekends and holidays"
+}
