@@ -2,8 +2,9 @@
 import extra/term_ui as ui
 import ./app { App }
 import ./book { Dollars, Entry, Figure }
+import ./recent_days
 import ./widgets {
-  bind, caution, date_bar, dish_table, input_cell, number_cell, strong, typing_keys,
+  bind, caution, date_bar, table_with_details, input_cell, number_cell, strong, typing_keys,
 }
 import ./wording { money }
 
@@ -32,8 +33,10 @@ pub fn show(edit app: App) {
     ui.text("The stall was closed. This day is left out of every estimate.")
     ui.spacer()
   } else {
-    dish_table(edit app, columns, :fill, cell)
-    totals(app)
+    table_with_details(edit app, columns, cell, shown => {
+      totals(shown)
+      recent_days.show(shown.book.value, shown.book.dishes[shown.row], shown.day)
+    })
   }
 }
 

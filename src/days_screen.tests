@@ -1,5 +1,5 @@
 import ./driver { Driver, delete, down, escape, left, right }
-import ./fixtures { friday, two_dishes }
+import ./fixtures { days_ago, friday, record, two_dishes }
 
 test "a day is entered with digits and Enter alone" {
   var driver = Driver.new(two_dishes())
@@ -59,4 +59,21 @@ test "a closed day takes no figures, and keeps those that it had" {
   var driver = Driver.new(two_dishes())
   expect driver.press("60\rc{each("5", delete)}").contains("marked closed")
   expect driver.line_after("c", "Laksa") == "Laksa 60 [-] 2.00 5.00"
+}
+
+test "the days before are listed for the selected dish" {
+  var book = two_dishes()
+  record(edit book.dishes[0], days_ago(1), 80, 40)
+  record(edit book.dishes[0], days_ago(2), 40, 40)
+  record(edit book.dishes[0], days_ago(3), 40, none)
+  record(edit book.dishes[0], days_ago(4), 9999, 0)
+  book.toggle(days_ago(2), :rain)
+  book.toggle(days_ago(4), :closed)
+
+  var driver = Driver.new(book)
+  expect driver.line_after("", "7 Jan") == "│ Thu 7 Jan 40 of 80 {"█".repeat(13)}{"░".repeat(13)} │"
+  expect driver.line_after("", "6 Jan") == "│ Wed 6 Jan rain 40 of 40 {"█".repeat(13)} sold out │"
+  expect driver.line_after("", "5 Jan") == "│ Tue 5 Jan ? of 40 │"
+  expect driver.line_after("", "4 Jan") == "│ Mon 4 Jan closed │"
+  expect driver.line_after(down, "7 Jan") == "│ Thu 7 Jan - │"
 }
