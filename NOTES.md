@@ -27,3 +27,4 @@
 - When the capacity is shared, a trial batch is valued as if the days that sold out at the top would have sold all of it.
 - A date has one set of marks, so rain that was marked in its plan is still marked on its day until she corrects it.
 - The forecast is for the whole batches that she'd prepare, and is rounded to whole portions and dollars. The total adds up the rounded figures.
+- A prep list is refused if it's over the capacity, if its day is closed or past, or if a dish with too little history has no typed quantity. Saving again replaces that day's list, and later changes don't touch it until then.

@@ -5,6 +5,7 @@ import ./book {
   parse_price,
 }
 import ./plan { Plan }
+import ./prep_list { PrepList }
 
 // The text in the dialog for a dish. `index` is none for a new one.
 pub data DishForm {
@@ -40,6 +41,7 @@ pub type Action =
   | enter
   | erase
   | add_batches(Step)
+  | save_list
   | add_dish
   | edit_dish
   | remove_dish
@@ -68,8 +70,11 @@ pub type App {
   // What's been typed in the selected cell, and isn't in the book yet.
   pub readonly typed: Text = "",
   pub dialog: Dialog? = none,
-  // Why the last action was refused.
-  pub readonly warning: Text = "",
+  // A list that she has asked to save. The caller takes it, and reports how that went.
+  pub list_to_save: PrepList? = none,
+  // Why the last action failed, or what it did.
+  pub warning: Text = "",
+  pub notice: Text = "",
   // Why the book isn't saved, for as long as it isn't.
   pub save_problem: Text? = none,
 }
@@ -91,6 +96,7 @@ pub fn App.date(self) -> Date {
 
 pub fn App.act(edit self, action: Action) {
   @warning.clear()
+  @notice.clear()
   before = @plan_inputs()
   @apply(action) catch refusal { @warning.add(refusal.message) }
   if @screen == :plan and @plan_inputs() != before { @plan = Frozen.of(@current_plan()) }
@@ -128,6 +134,7 @@ fn App.apply(edit self, action: Action) {
     :enter => if has_dish { @advance() }
     :erase => if has_dish { @erase() }
     :add_batches(step) => if has_dish and @screen == :plan { @add_batches(step) }
+    :save_list => if has_dish { @save_list() }
     :add_dish => @dialog = :dish(DishForm {})
     :edit_dish => if has_dish { @dialog = :dish(form_for(@row, @book.dishes[@row].recipe)) }
     :remove_dish => if has_dish { @dialog = :removal }
@@ -195,6 +202,11 @@ fn App.add_batches(edit self, step: Step) {
   @set_wanted(
     Portions.of((line.batches() + step) * line.recipe.batch) else fail Refusal.bad_portions
   )
+}
+
+fn App.save_list(edit self) {
+  if @plan_day < @today { fail Refusal.past_day }
+  @list_to_save = prep_list.from_plan(@current_plan(), @book.marks_on(@plan_day))
 }
 
 // Goes from prepared to sold, and on to the next dish, which is the order that she counts in.

@@ -50,6 +50,9 @@ pub table Refusal  | message: Str {
   nothing_prepared | "Enter the portions prepared first."
   day_closed       | "The stall is marked closed on this day. Press c to open it."
   future_day       | "That day hasn't come yet."
+  past_day         | "That day has passed. Press t for tomorrow."
+  undecided_dish   | "Not saved: type a quantity, even 0, where the history is too thin."
+  over_capacity    | "Not saved: that's more than the stall's capacity."
 }
 
 pub fn parse_portions(text: Str) -> Portions {

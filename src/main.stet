@@ -26,7 +26,7 @@ const calendar_interval = 1m
 type Failure { message: LogLine }
 
 // `tried_revision` is the last one that a save was tried for.
-type State { app: App, zone: Zone, tried_revision: Size = 0 }
+type State { app: App, zone: Zone, tried_revision: Size = 0, is_list_unsaved: Bool = false }
 
 fn State.is_saved(self) -> Bool {
   @tried_revision == @app.revision and @app.save_problem is none
@@ -42,6 +42,17 @@ fn autosave(folder: Path, edit state: State) {
   storage.save(folder, state.app.book.value) catch e { state.app.save_problem = "{e}" }
 }
 
+fn save_list(folder: Path, edit state: State) {
+  list = state.app.list_to_save.take() else return
+  name = storage.save_list(folder, list) catch e {
+    state.is_list_unsaved = true
+    return state.app.warning.add("The prep list wasn't saved: {e}")
+  }
+
+  state.is_list_unsaved = false
+  state.app.notice = "Saved {name} in the stall's folder."
+}
+
 fn today_in(local: Zone) -> Date { local.to_local(Clock.now()).date }
 
 // The sheet may be left open overnight.
@@ -55,9 +66,10 @@ fn run_on_screen(folder: Path, edit state: State) -> ui.Ending {
     // No key uses Alt, so Escape and a quick second key are two keys.
     options = ui.Options { uses_alt: false }
     ui.run(edit state, options, (edit draft, edit provider) => with ui.View = edit provider {
-      autosave(folder, edit draft)
       follow_calendar(edit draft)
       view.show(edit draft.app)
+      autosave(folder, edit draft)
+      save_list(folder, edit draft)
     })
   })
 
@@ -95,6 +107,9 @@ fn run(folder: Path) -> ui.Ending {
   }
 
   save_or_print(folder, state)
+
+  // She may have quit before she saw the warning.
+  if state.is_list_unsaved { fail Failure { message: "the last prep list wasn't saved" } }
   ending
 }
 

@@ -5,6 +5,7 @@ import server/scenarios {
   HostProcess, becomes_true, main_host, read_file, run_command, start_command, write_file,
 }
 import tasks
+import time
 import ./book { Book }
 
 fn screen(program: HostProcess) -> Text {
@@ -117,5 +118,41 @@ test "it says so if there's no terminal" with scenarios {
   scenarios.run(main, autostart: false, () => {
     result = run_command("stall")
     expect result.exit_code == 1 and result.stderr.contains("can't use the terminal")
+  })
+}
+
+fn tomorrows_list() -> Text? { read_file("stall/prep-{time.date(Clock.now() + 24h)}.txt") }
+
+test "a prep list is saved, even if she quits at once" with scenarios {
+  scenarios.run(main, autostart: false, () => {
+    program = start()
+    press(program, "250\rnLaksa\r2\r4.5\r10\rp45s", "Saved prep-")
+    expect (tomorrows_list() else "").contains("5 batches of 10")
+    program.type_text("+sq")
+    expect program.wait_for_exit(10s) == 0
+    expect (tomorrows_list() else "").contains("6 batches of 10")
+  })
+}
+
+test "it says so if a prep list can't be saved" with scenarios {
+  scenarios.run(main, autostart: false, () => {
+    program = start()
+    press(program, "250\rnLaksa\r2\r4.5\r10\rp45\r", "5×10")
+    set_free_bytes(0)
+    press(program, "s", "prep list wasn't saved")
+    expect tomorrows_list() is none
+    program.type_text("q")
+    expect program.wait_for_exit(10s) == 1
+      and screen(program).contains("last prep list wasn't saved")
+  })
+}
+
+test "a sheet that's left open overnight moves on to the new day" with scenarios {
+  scenarios.run(main, autostart: false, () => {
+    program = start()
+    press(program, "250\rnLaksa\r2\r4.5\r10\rd", ", today")
+    _ = tasks.sleep(24h + 1m)
+    press(program, "", ", yesterday")
+    press(program, "]", ", today")
   })
 }

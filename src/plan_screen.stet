@@ -21,7 +21,7 @@ const columns = [
 ]
 
 pub const help = [
-  "0-9 type  + - a batch  Del use the suggestion  ↑↓ dish",
+  "0-9 type  + - a batch  Del use the suggestion  ↑↓ dish  s save the list",
   "r rain  h holiday  c closed  [ ] day  t tomorrow",
 ]
 
@@ -29,6 +29,7 @@ pub fn show(edit app: App) {
   date_bar(edit app)
   typing_keys(edit app, "0123456789")
   for char in "+=".chars { bind(edit app, :char(char), :add_batches(1)) }
+  bind(edit app, :char('s'), :save_list)
   bind(edit app, :char('-'), :add_batches(-1))
 
   if app.book.marks_on(app.plan_day).is_closed {

@@ -1,7 +1,8 @@
-// The stall's folder, which holds the book.
+// The stall's folder, which holds the book and her prep lists.
 import io
 import json
 import ./book { Book }
+import ./prep_list { PrepList }
 
 // Creates the folder if it's missing. While the lock is held, no other copy of the program can open
 // the folder, and so overwrite what this one saves.
@@ -19,3 +20,10 @@ pub fn load(folder: Path) -> Book {
 pub fn to_json(book: Book) -> Text { json.pretty(json.encode(book)) }
 
 pub fn save(folder: Path, book: Book) { io.save("{folder}/sheet.json", to_json(book)) }
+
+// Replaces any earlier list for that day, and returns the file's name.
+pub fn save_list(folder: Path, list: PrepList) -> Text {
+  name = "prep-{list.date}.txt"
+  io.save("{folder}/{name}", list.to_text())
+  name
+}

@@ -50,7 +50,14 @@ fn tab_bar(edit app: App) {
 
 fn footer(app: App) {
   if app.save_problem is some(problem) { ui.text("NOT SAVED: {problem}", alarm) }
-  ui.label(if app.dialog is none { app.warning[..] } else { "" }, alarm)
+
+  // A dialog shows its own warning.
+  if app.warning.is_empty() or app.dialog is not none {
+    ui.label(app.notice, Style { color: :green })
+  } else {
+    ui.text(app.warning, alarm)
+  }
+
   help = match app.screen {
     :days => days_screen.help
     :plan => plan_screen.help
