@@ -46,17 +46,25 @@ pub type Action =
   | edit_dish
   | remove_dish
   | edit_capacity
+  | undo
   | confirm
   | cancel
 
 // The longest figure is a price such as 999.99.
 const max_typed_size = 6
 
+// Each step keeps a whole book in memory.
+const max_undo_steps = 20
+
+// The book before a change, and where she made that change.
+type Version { book: Frozen<Book>, screen: Screen, date: Date, row: Size, figure: Figure }
+
 pub type App {
   // The state is copied at each key, so the book, which grows for years, is shared.
   pub readonly book: Frozen<Book>,
   // How many times the book has changed.
   pub readonly revision: Size = 0,
+  earlier: List<Version> = [],
   pub today: Date,
   pub readonly screen: Screen,
   // The day whose figures are being entered.
@@ -116,7 +124,7 @@ fn App.current_plan(self) -> Plan {
 
 fn App.apply(edit self, action: Action) {
   // As in a spreadsheet, leaving a cell enters what was typed there, unless that's refused.
-  if action is not :type_char(_) | :backspace | :erase | :cancel { @finish_typing() }
+  if action is not :type_char(_) | :backspace | :erase | :undo | :cancel { @finish_typing() }
 
   has_dish = not @book.dishes.is_empty()
   match action {
@@ -139,6 +147,7 @@ fn App.apply(edit self, action: Action) {
     :edit_dish => if has_dish { @dialog = :dish(form_for(@row, @book.dishes[@row].recipe)) }
     :remove_dish => if has_dish { @dialog = :removal }
     :edit_capacity => @dialog = :capacity("")
+    :undo => @undo()
     :confirm => @confirm()
     :cancel => (@dialog, @typed) = (none, "")
   }
@@ -148,8 +157,22 @@ fn App.apply(edit self, action: Action) {
 fn App.change(edit self, update: fn(edit Book) fails Refusal) {
   var changed = copy @book.value
   update(edit changed)
+  if changed == @book.value { return }
+
+  if @earlier.size == max_undo_steps { _ = @earlier.remove(0) }
+  @earlier.push(Version { book: @book, screen: @screen, date: @date(), row: @row, figure: @figure })
   @book = Frozen.of(changed)
   @revision += 1
+}
+
+// Drops what's being typed, or else takes back the last change and shows her where that was.
+fn App.undo(edit self) {
+  if not @typed.is_empty() { return @typed.clear() }
+  version = @earlier.pop() else fail Refusal.nothing_to_undo
+  (@book, @screen, @row, @figure) = (version.book, version.screen, version.row, version.figure)
+  if @screen == :plan { @plan_day = version.date } else { @day = version.date }
+  @revision += 1
+  @notice = "Undone."
 }
 
 fn App.go_to(edit self, date: Date) {

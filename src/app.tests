@@ -1,4 +1,4 @@
-import ./fixtures { five_saturdays, friday }
+import ./fixtures { days_ago, five_saturdays, friday }
 
 type Digit = Int where 0 <= it <= 9
 
@@ -22,4 +22,42 @@ test "whatever she does, the selection is a dish and the plan on screen is curre
     expect app.row < max(app.book.dishes.size, 1) and app.day <= friday
     if app.screen == :plan { expect app.plan.value == app.current_plan() }
   }
+}
+
+test "undo goes back to the figure that was overwritten" {
+  var app = App.new(five_saturdays(), friday)
+  for _ in 0..6 { app.act(:previous_day) }
+  for action in [
+    Action.select(1),
+    :next_figure,
+    :type_char('7'),
+    :enter,
+    :reset_day,
+    :show(:plan),
+    :undo,
+  ] {
+    app.act(action)
+  }
+
+  expect app.book.value == five_saturdays() and app.revision == 2
+  expect app.screen == :days and app.day == days_ago(6) and app.row == 1 and app.figure == :sold
+}
+
+test "undo brings back a removed dish with its history" {
+  var app = App.new(five_saturdays(), friday)
+  for action in [Action.show(:menu), :remove_dish, :confirm] { app.act(action) }
+  expect app.book.dishes.size == 1
+  app.act(:undo)
+  expect app.book.value == five_saturdays()
+}
+
+test "the last twenty changes can be undone" {
+  var app = App.new(five_saturdays(), friday)
+  for _ in 0..21 {
+    app.act(:toggle(:rain))
+    app.act(:previous_day)
+  }
+
+  for _ in 0..21 { app.act(:undo) }
+  expect app.book.marks.keys() == [friday] and app.warning == "There's nothing to undo."
 }

@@ -53,6 +53,7 @@ pub table Refusal  | message: Str {
   past_day         | "That day has passed. Press t for tomorrow."
   undecided_dish   | "Not saved: type a quantity, even 0, where the history is too thin."
   over_capacity    | "Not saved: that's more than the stall's capacity."
+  nothing_to_undo  | "There's nothing to undo."
 }
 
 pub fn parse_portions(text: Str) -> Portions {

@@ -20,7 +20,7 @@ const columns = [
 
 pub const help = [
   "0-9 type  Enter next  Del erase  ↑↓←→ move  [ ] day  t today",
-  "r rain  h holiday  c closed",
+  "r rain  h holiday  c closed  u undo",
 ]
 
 pub fn show(edit app: App) {

@@ -11,7 +11,7 @@ const columns = [
   ui.TableColumn { title: "Batch", width: :fixed(8), align: :right },
 ]
 
-pub const help = ["↑↓ dish  n new dish  Enter change it  Del remove it", "c capacity"]
+pub const help = ["↑↓ dish  n new dish  Enter change it  Del remove it", "c capacity  u undo"]
 
 pub fn show(edit app: App) {
   ui.label(

@@ -22,7 +22,7 @@ const columns = [
 
 pub const help = [
   "0-9 type  + - a batch  Del use the suggestion  ↑↓ dish  s save the list",
-  "r rain  h holiday  c closed  [ ] day  t tomorrow",
+  "r rain  h holiday  c closed  [ ] day  t tomorrow  u undo",
 ]
 
 pub fn show(edit app: App) {

@@ -24,6 +24,7 @@ pub fn show(edit app: App) {
     }
 
     footer(app)
+    bind(edit app, :char('u'), :undo)
     if ui.is_pressed(:char('q')) {
       app.act(:finish_typing)
       if app.typed.is_empty() { ui.quit() }

@@ -1,0 +1,21 @@
+import ./driver { Driver }
+import ./fixtures { five_saturdays }
+
+test "u undoes a change on any screen" {
+  var driver = Driver.new(five_saturdays())
+  expect driver.press("{each("60\r", "p+", "mc5\r")}u").contains("Undone.")
+  expect driver.app.book.value == five_saturdays()
+}
+
+test "no keys or clicks break a screen of any size" (columns: u8, rows: u8, choices: List<u8>) {
+  var driver = Driver.new(five_saturdays())
+  driver.session.resize((Int(columns), Int(rows)))
+  _ = driver.press("")
+  for choice in choices.first_items(60) {
+    events = driver.session.active_events()
+    if events.is_empty() or driver.session.has_quit() { return }
+    driver.session.send_event(events[choice % events.size])
+    _ = driver.press("")
+    expect driver.app.row < max(driver.app.book.dishes.size, 1)
+  }
+}
