@@ -10,11 +10,16 @@ import time { Date }
 import zone { Zone }
 import extra/term_ui as ui
 import ./app { App }
+import ./book { Book }
+import ./sample
 import ./storage
 import ./view
 
 // Recommends how many portions a food stall should prepare, and keeps its figures in FOLDER.
-data Options { folder: cli.File }
+data Options {
+  folder: cli.File,
+  sample: Bool,  // start a new folder with a made-up stall, to try it out
+}
 
 Options is cli.Cli { folder as "FOLDER" }
 
@@ -86,7 +91,19 @@ fn save_or_print(folder: Path, state: State) {
   }
 }
 
-fn run(folder: Path) -> ui.Ending {
+fn starting_book(folder: Path, wants_sample: Bool, today: Date) -> Book {
+  saved = storage.load(folder) catch e { fail Failure { message: "can't read sheet.json: {e}" } }
+  if not wants_sample { return saved }
+  if saved != Book {} {
+    fail Failure { message: "that folder already has a sheet, so leave out --sample" }
+  }
+
+  made_up = sample.stall(today)
+  storage.save(folder, made_up) catch e { fail Failure { message: "can't save the sample: {e}" } }
+  made_up
+}
+
+fn run(folder: Path, wants_sample: Bool) -> ui.Ending {
   _lock = storage.open(folder) catch e {
     if e.reason is :busy {
       fail Failure { message: "that folder is open in another window" }
@@ -95,12 +112,12 @@ fn run(folder: Path) -> ui.Ending {
     fail Failure { message: "can't open the folder: {e}" }
   }
 
-  book = storage.load(folder) catch e { fail Failure { message: "can't read sheet.json: {e}" } }
   local = zone.local(system.time_zone()) catch e {
     fail Failure { message: system.unquoted_line("{e}") }
   }
 
-  var state = State { app: App.new(book, today_in(local)), zone: local }
+  today = today_in(local)
+  var state = State { app: App.new(starting_book(folder, wants_sample, today), today), zone: local }
   ending = run_on_screen(folder, edit state) catch e {
     save_or_print(folder, state)
     fail Failure { message: "can't use the terminal: {e}" }
@@ -115,7 +132,10 @@ fn run(folder: Path) -> ui.Ending {
 
 fn main() -> u8 {
   options = cli.read<Options>("prepsheet") catch e { return cli.report(e) }
-  ending = run(options.folder.path()) catch e { return io.report(1, "prepsheet: {e.message}") }
+  ending = run(options.folder.path(), options.sample) catch e {
+    return io.report(1, "prepsheet: {e.message}")
+  }
+
   match ending {
     :quit => 0
     :interrupted => 130  // as a shell reports Ctrl-C

@@ -156,3 +156,16 @@ test "a sheet that's left open overnight moves on to the new day" with scenarios
     press(program, "]", ", today")
   })
 }
+
+test "the sample fills a new folder, and never replaces a sheet" with scenarios {
+  scenarios.run(main, autostart: false, () => {
+    program = start_command("stall --sample", has_terminal: true)
+    press(program, "", "Chicken rice")
+    program.type_text("mc250\rq")
+    expect program.wait_for_exit(10s) == 0
+
+    result = run_command("stall --sample")
+    expect result.exit_code == 1 and result.stderr.contains("already has a sheet")
+    expect saved_book().capacity == 250
+  })
+}
