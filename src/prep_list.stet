@@ -70,6 +70,6 @@ pub fn PrepList.to_text(self) -> Text {
   var text = "Prep list for {wording.long_date(@date)}"
   if not conditions.is_empty() { text.add(" ({conditions})") }
   text.add("\n\n{unicode.format_table(rows, [:left, :right, :right])}")
-  text.add("\nTotal: {total} of the stall's {@capacity} portions\n")
+  text.add("\nTotal: {total.with_commas()} of the stall's {@capacity.with_commas()} portions\n")
   text
 }
