@@ -49,6 +49,14 @@ spec fn is_honest(line: Line) -> Bool {
         and every day in line.history.days { day.observation.is_sold_out })
 }
 
+spec fn is_estimated_from_history(line: Line) -> Bool {
+  if line.demand is some(known) {
+    every served, chance in known.chances {
+      chance == demand.kaplan_meier(line.history.days.map(day => day.observation), served)
+    }
+  }
+}
+
 pub fn make(book: Book, date: Date) -> Plan {
   claim result.date == date and result.capacity == book.capacity
   claim result.lines.size == book.dishes.size
@@ -63,6 +71,9 @@ pub fn make(book: Book, date: Date) -> Plan {
       and is_honest(line)
       and (line.evidence != :too_thin or line.suggested_batches == 0)
   }
+
+  // The estimate comes from those similar days and no others.
+  claim every line in result.lines { is_estimated_from_history(line) }
 
   studied = book.dishes.map(dish => study(book, dish, date))
   offers = studied.map(offer_for)
@@ -95,7 +106,7 @@ proof fn portions_add_up(lines: [Line], offers: [Offer], counts: [Size]) {
 }
 
 fn study(book: Book, dish: Dish, date: Date) -> Line {
-  claim is_honest(result) and result.recipe == dish.recipe
+  claim is_honest(result) and is_estimated_from_history(result) and result.recipe == dish.recipe
   claim result.history == history.similar_days(book, dish, date)
 
   similar = history.similar_days(book, dish, date)
