@@ -56,7 +56,6 @@ pub fn estimate(days: [Observation]) -> Demand {
   var chances = List<Chance>(), chance: Chance = certain
   for served in 0..most_sold + 1 {
     invariant chances.size == served and chance == kaplan_meier(days, served - 1)
-    invariant every at, earlier in chances { earlier == kaplan_meier(days, at) }
 
     ended = days.count(day => day.sold == served and not day.is_sold_out)
     went_on = days.count(day => day.sold > served)

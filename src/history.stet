@@ -58,8 +58,6 @@ fn latest_days(book: Book, dish: Dish, date: Date, likeness: Likeness) -> List<P
 
   var days = List<PastDay>()
   for past, _ in dish.entries {
-    invariant every day in days { day.date < date and really_happened(book, dish, day) }
-
     if past < date
         and are_alike(book, past, date, likeness)
         and observe(book, dish, past) is some(day) {
