@@ -123,6 +123,9 @@ fn App.current_plan(self) -> Plan {
 }
 
 fn App.apply(edit self, action: Action) {
+  // A dialog is about the book as it was when it opened, so nothing else may change that meanwhile.
+  if @dialog is not none and action is not :confirm | :cancel { return }
+
   // As in a spreadsheet, leaving a cell enters what was typed there, unless that's refused.
   if action is not :type_char(_) | :backspace | :erase | :undo | :cancel { @finish_typing() }
 

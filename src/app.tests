@@ -61,3 +61,10 @@ test "the last twenty changes can be undone" {
   for _ in 0..21 { app.act(:undo) }
   expect app.book.marks.keys() == [friday] and app.warning == "There's nothing to undo."
 }
+
+test "undo can't take a dish away from under its dialog" {
+  var app = App.new(five_saturdays(), friday)
+  app.dialog = :dish(DishForm { name: "Satay", cost: "1", price: "2", batch: "3" })
+  for action in [Action.confirm, :edit_dish, :undo, :confirm] { app.act(action) }
+  expect app.book.dishes.size == 3 and app.dialog is none
+}
