@@ -4,6 +4,8 @@
 // judged only from the days that could tell: those that got that far with a portion still to sell.
 // A day that sold out is one of those at every step below its sales, and drops out at the step
 // where its food ran out. So it's a lower bound, and never a sign that the queue ended.
+part proofs/demand
+
 import ./book { Portions, max_portions }
 
 // A chance is a whole number of billionths. Each step rounds down, so a portion that would exactly
@@ -18,6 +20,7 @@ pub data Observation { sold: Portions, is_sold_out: Bool }
 // much further the demand goes.
 pub type Demand { pub readonly chances: List<Chance> }
   claim 1 <= @chances.size <= max_portions + 1
+  claim every served in 1..@chances.size { @chances[served] <= @chances[served - 1] }
 
 // The days on which exactly this many were wanted.
 spec fn ended_at(days: [Observation], served: Int) -> Int {
@@ -52,6 +55,14 @@ pub fn estimate(days: [Observation]) -> Demand {
     }
   }
 
+  // Sellouts never drag it down: but for the rounding, a portion's chance is at least the share of
+  // days that really sold it.
+  claim every served, chance in result.chances {
+    (chance + served + 1) * days.size >= certain * days.count(day => day.sold > served)
+  } by {
+    covers_what_sold(days, served)
+  }
+
   most_sold = days.map(day => day.sold).max() else panic("there's a day")
   var chances = List<Chance>(), chance: Chance = certain
   for served in 0..most_sold + 1 {
@@ -75,6 +86,15 @@ pub fn Demand.is_open_ended(self) -> Bool { @chances[@most_sold()] > 0 }
 // only an upper bound.
 pub fn Demand.chance_after(self, served: Size) -> Chance { @chances[min(served, @most_sold())] }
 
+// The average sales of so many portions, in billionths: the sum of each one's chance of selling.
+// Past the most that was sold, each is given the last known chance.
+pub spec fn Demand.sales(self, portions: Int) -> Int {
+  claim 0 <= result <= max(portions, 0) * certain
+
+  if portions <= 0 { return 0 }
+  @sales(portions - 1) + @chances[min(portions - 1, @chances.size - 1)]
+}
+
 // The average number of portions that would sell, in billionths. `low` supposes that demand never
 // passes the most that was sold, and `high` that those sellouts would have sold everything.
 pub data Sales { low: Int, high: Int }
@@ -82,8 +102,11 @@ pub data Sales { low: Int, high: Int }
 pub fn Demand.expected_sales(self, prepared: Size) -> Sales {
   claim 0 <= result.low <= result.high <= prepared * certain
   claim if prepared <= @most_sold() or not @is_open_ended() { result.low == result.high }
+  claim result.low == @sales(min(prepared, @chances.size - 1)) and result.high == @sales(prepared)
 
   known = min(prepared, @most_sold())
   low = @chances[..known].sum(chance => Int(chance))
+  proof sales_up_to_most_sold(self, known)
+  proof sales_past_most_sold(self, prepared)
   Sales { low, high: low + (prepared - known) * @chance_after(known) }
 }
