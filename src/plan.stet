@@ -1,4 +1,6 @@
 // Works out a day's plan: how many portions to suggest for each dish, and how many she'll prepare.
+part proofs/plan
+
 import time { Date }
 import ./book { Book, Dish, Portions, Recipe, max_portions }
 import ./capacity { Offer }
@@ -51,9 +53,65 @@ spec fn is_honest(line: Line) -> Bool {
 
 spec fn is_estimated_from_history(line: Line) -> Bool {
   if line.demand is some(known) {
-    every served, chance in known.chances {
-      chance == demand.kaplan_meier(line.history.days.map(day => day.observation), served)
+    every day in line.history.days { day.observation.sold < known.chances.size }
+      and any day in line.history.days { day.observation.sold == known.chances.size - 1 }
+      and every served, chance in known.chances {
+        chance == demand.kaplan_meier(line.history.days.map(day => day.observation), served)
+      }
+  }
+}
+
+// What so many batches are expected to earn at the menu's prices, in billionths of a cent.
+spec fn earnings(recipe: Recipe, estimate: Demand?, batches: Int) -> Int {
+  known = estimate else return 0
+  known.sales(batches * recipe.batch) * recipe.price.units
+    - batches * recipe.batch * certain * recipe.cost.units
+}
+
+// Thin history supports no batches, and other history at most one past the most that was sold.
+spec fn is_supported(recipe: Recipe, estimate: Demand?, batches: Int) -> Bool {
+  batches == 0
+    or (estimate is some(known)
+      and batches > 0
+      and (batches - 1) * recipe.batch < known.chances.size)
+}
+
+// The capacity, less the whole batches that she typed for the dishes with thin history.
+spec fn room_to_share(capacity: Int, lines: [Line]) -> Int {
+  max(capacity - lines.sum(line => set_aside_for(line)), 0)
+}
+
+spec fn set_aside_for(line: Line) -> Int {
+  if line.evidence != :too_thin { return 0 }
+  ((line.wanted else 0) + line.recipe.batch - 1) / line.recipe.batch * line.recipe.batch
+}
+
+// A mix has a number of batches for each dish.
+spec fn is_possible(mix: [Size], lines: [Line], room: Int) -> Bool {
+  mix.size == lines.size
+    and every at, line in lines { is_supported(line.recipe, line.demand, mix[at]) }
+    and range_list(0, lines.size).sum(at => mix[at] * lines[at].recipe.batch) <= room
+}
+
+spec fn earnings_of(mix: [Size], lines: [Line]) -> Int {
+  require mix.size == lines.size
+
+  range_list(0, lines.size).sum(at => earnings(lines[at].recipe, lines[at].demand, mix[at]))
+}
+
+spec fn is_best_mix(lines: [Line], room: Int) -> Bool {
+  every mix: List<Size> {
+    if is_possible(mix, lines, room) {
+      earnings_of(mix, lines)
+        <= lines.sum(line => earnings(line.recipe, line.demand, line.suggested_batches))
     }
+  }
+}
+
+// Each of the batches adds to what the dish is expected to earn.
+spec fn all_pay(recipe: Recipe, estimate: Demand?, batches: Int) -> Bool {
+  every count in 0..batches {
+    earnings(recipe, estimate, count + 1) > earnings(recipe, estimate, count)
   }
 }
 
@@ -67,6 +125,7 @@ pub fn make(book: Book, date: Date) -> Plan {
   // **Thin or sold-out history is flagged,** and thin history gets no suggestion.
   claim every at, line in result.lines {
     line.recipe == book.dishes[at].recipe
+      and line.wanted == book.dishes[at].wanted.get(date)
       and line.history == history.similar_days(book, book.dishes[at], date)
       and is_honest(line)
       and (line.evidence != :too_thin or line.suggested_batches == 0)
@@ -75,39 +134,43 @@ pub fn make(book: Book, date: Date) -> Plan {
   // The estimate comes from those similar days and no others.
   claim every line in result.lines { is_estimated_from_history(line) }
 
+  // **No mix of whole batches that fits would earn more,** and no suggested batch loses money.
+  claim is_best_mix(result.lines, room_to_share(book.capacity, result.lines))
+  claim result.lines.sum(line => line.suggested_batches * line.recipe.batch)
+    <= room_to_share(book.capacity, result.lines)
+  claim every line in result.lines {
+    is_supported(line.recipe, line.demand, line.suggested_batches)
+      and all_pay(line.recipe, line.demand, line.suggested_batches)
+  }
+
   studied = book.dishes.map(dish => study(book, dish, date))
   offers = studied.map(offer_for)
 
   // The sheet can't weigh a dish with thin history against the rest, so it takes her word for it.
   set_aside = studied.sum(line => if line.evidence == :too_thin { line.portions() } else { 0 })
-  counts = capacity.share(offers, max(book.capacity - set_aside, 0))
+  room = max(book.capacity - set_aside, 0)
+  counts = capacity.share(offers, room)
   lines = List.filled_by(studied.size, at => Line {
     ..studied[at],
     ideal_batches: offers[at].profits.size - 1,
     suggested_batches: counts[at],
   })
 
+  prove every at, line in lines {
+    set_aside_for(line)
+      == if studied[at].evidence == :too_thin { studied[at].portions() } else { 0 }
+  }
+
+  prove room == room_to_share(book.capacity, lines)
   proof portions_add_up(lines, offers, counts)
+  proof best_offer_is_best_mix(lines, offers, counts, room)
   Plan { date, capacity: book.capacity, lines }
-}
-
-proof fn portions_add_up(lines: [Line], offers: [Offer], counts: [Size]) {
-  require lines.size == counts.size <= offers.size
-  require every at, line in lines {
-    line.suggested_batches == counts[at] and line.recipe.batch == offers[at].batch
-  }
-
-  claim lines.sum(line => line.suggested_batches * line.recipe.batch)
-    == capacity.portions_of(offers, counts)
-
-  if lines.size > 0 {
-    portions_add_up(lines[..lines.size - 1], offers, counts[..lines.size - 1])
-  }
 }
 
 fn study(book: Book, dish: Dish, date: Date) -> Line {
   claim is_honest(result) and is_estimated_from_history(result) and result.recipe == dish.recipe
   claim result.history == history.similar_days(book, dish, date)
+  claim result.wanted == dish.wanted.get(date) and result.suggested_batches == 0
 
   similar = history.similar_days(book, dish, date)
   evidence = judge(similar)
@@ -129,21 +192,43 @@ fn judge(similar: History) -> Evidence {
   if similar.days.all(day => day.observation.is_sold_out) { :always_sold_out } else { :enough }
 }
 
+// The offer has what each number of batches earns, and ends only where the next batch wouldn't pay,
+// isn't supported by the history or could never fit.
+spec fn is_offer_for(recipe: Recipe, estimate: Demand?, offer: Offer) -> Bool {
+  next = offer.profits.size
+  offer.batch == recipe.batch
+    and every count, profit in offer.profits { profit == earnings(recipe, estimate, count) }
+    and is_supported(recipe, estimate, next - 1)
+    and all_pay(recipe, estimate, next - 1)
+    and (earnings(recipe, estimate, next) <= earnings(recipe, estimate, next - 1)
+      or not is_supported(recipe, estimate, next)
+      or next * recipe.batch > max_portions)
+}
+
 // Offers each batch that's expected to bring in more than it costs, in billionths of a cent. Each
 // is less likely to sell than the one before, so the first that doesn't pay ends the offer.
 //
 // The offer reaches one batch past the most that was ever sold. Without that, a dish that sells out
 // would be held to its old quantity for ever, and she'd never learn its demand.
 fn offer_for(line: Line) -> Offer {
-  claim result.batch == line.recipe.batch
-  claim if line.demand is none { result.profits.size == 1 }
+  claim is_offer_for(line.recipe, line.demand, result)
 
   batch = line.recipe.batch
   var profits: List<Int> = [0]
   known = line.demand else return Offer { batch, profits }
   for start in 0..=min(known.most_sold(), max_portions - batch) by batch {
+    invariant start == (profits.size - 1) * batch and start <= max_portions
+    invariant is_supported(line.recipe, line.demand, profits.size - 1)
+    invariant all_pay(line.recipe, line.demand, profits.size - 1)
+    invariant every count, profit in profits { profit == earnings(line.recipe, line.demand, count) }
+
     var sales = 0
-    for served in start..start + batch { sales += known.chance_after(served) }
+    for served in start..start + batch {
+      invariant sales == known.sales(served) - known.sales(start)
+
+      sales += known.chance_after(served)
+    }
+
     gain = sales * line.recipe.price.units - batch * certain * line.recipe.cost.units
     if gain <= 0 { break }
     profits.push(profits[profits.size - 1] + gain)

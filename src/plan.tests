@@ -32,6 +32,17 @@ test "a dish that always sold out is flagged, and gets one more batch as a trial
   expect lines[0].evidence == :enough and not lines[0].is_trial()
 }
 
+test "only a suggestion past the best day's sellout is a trial" {
+  var book = five_saturdays()
+  book.capacity = 100
+  expect suggestions(book)[1] == 50 and not make(book, saturday).lines[1].is_trial()
+
+  // A whole batch passes the best day's 80, but that day had food left, so the demand is known.
+  book.dishes[0].recipe.batch = 100
+  _ = book.dishes.pop()
+  expect suggestions(book) == [100] and not make(book, saturday).lines[0].is_trial()
+}
+
 test "closing one of five days leaves the history too thin" {
   var book = five_saturdays()
   book.toggle(days_ago(6), :closed)
@@ -53,6 +64,12 @@ test "what she types is rounded up to whole batches" {
   book.dishes[0].wanted[saturday] = each(41, 50)
   line = make(book, saturday).lines[0]
   expect line.batches() == 5 and line.portions() == 50 and line.suggested() == 60
+}
+
+test "what she typed for another day doesn't count" {
+  var book = five_saturdays()
+  book.dishes[0].wanted[days_ago(each(0, -8))] = 10
+  expect make(book, saturday).lines[0].portions() == 60
 }
 
 test "room is set aside for a dish that only she can judge" {

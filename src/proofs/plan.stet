@@ -1,0 +1,118 @@
+// The lemmas behind the claims in plan.stet.
+part of plan
+
+proof fn portions_add_up(lines: [Line], offers: [Offer], counts: [Size]) {
+  require lines.size == counts.size <= offers.size
+  require every at, line in lines {
+    line.suggested_batches == counts[at] and line.recipe.batch == offers[at].batch
+  }
+
+  claim lines.sum(line => line.suggested_batches * line.recipe.batch)
+    == capacity.portions_of(offers, counts)
+
+  if lines.size > 0 {
+    portions_add_up(lines[..lines.size - 1], offers, counts[..lines.size - 1])
+  }
+}
+
+// Any mix can be cut back to what's on offer. It then takes no more room, and earns no less.
+proof fn best_offer_is_best_mix(lines: [Line], offers: [Offer], counts: [Size], room: Portions) {
+  require lines.size == counts.size == offers.size and capacity.is_on_offer(offers, counts)
+  require every at, line in lines {
+    line.suggested_batches == counts[at] and is_offer_for(line.recipe, line.demand, offers[at])
+  }
+
+  require every other: List<Size> {
+    if other.size == offers.size
+        and capacity.is_on_offer(offers, other)
+        and capacity.portions_of(offers, other) <= room {
+      capacity.profit_of(offers, other) <= capacity.profit_of(offers, counts)
+    }
+  }
+
+  claim is_best_mix(lines, room)
+
+  profits_add_up(lines, offers, counts)
+  prove every mix: List<Size> {
+    if is_possible(mix, lines, room) {
+      earnings_of(mix, lines) <= capacity.profit_of(offers, counts)
+    }
+  } by {
+    cutting_back_loses_nothing(lines, offers, mix, mix.size)
+  }
+}
+
+proof fn profits_add_up(lines: [Line], offers: [Offer], counts: [Size]) {
+  require lines.size == counts.size and capacity.is_on_offer(offers, counts)
+  require every at, line in lines {
+    offers[at].profits[counts[at]] == earnings(line.recipe, line.demand, line.suggested_batches)
+  }
+
+  claim lines.sum(line => earnings(line.recipe, line.demand, line.suggested_batches))
+    == capacity.profit_of(offers, counts)
+
+  if lines.size > 0 {
+    profits_add_up(lines[..lines.size - 1], offers, counts[..lines.size - 1])
+  }
+}
+
+// The first dishes of a mix, each with no more batches than are on offer.
+spec fn cut_back(offers: [Offer], mix: [Size], dishes: Int) -> [Size] {
+  require 0 <= dishes <= mix.size == offers.size
+  claim result.size == dishes and capacity.is_on_offer(offers, result)
+
+  if dishes == 0 { return [] }
+  cut_back(offers, mix, dishes - 1) + [min(mix[dishes - 1], offers[dishes - 1].profits.size - 1)]
+}
+
+proof fn cutting_back_loses_nothing(lines: [Line], offers: [Offer], mix: [Size], dishes: Int) {
+  require 0 <= dishes <= mix.size and mix.size == offers.size == lines.size
+  require every at, line in lines {
+    is_offer_for(line.recipe, line.demand, offers[at])
+      and is_supported(line.recipe, line.demand, mix[at])
+  }
+
+  require range_list(0, dishes).sum(at => mix[at] * lines[at].recipe.batch) <= max_portions
+
+  claim capacity.portions_of(offers, cut_back(offers, mix, dishes))
+    <= range_list(0, dishes).sum(at => mix[at] * lines[at].recipe.batch)
+  claim capacity.profit_of(offers, cut_back(offers, mix, dishes))
+    >= range_list(0, dishes).sum(at => earnings(lines[at].recipe, lines[at].demand, mix[at]))
+
+  if dishes > 0 {
+    spec last = dishes - 1
+    cutting_back_loses_nothing(lines, offers, mix, last)
+    prove cut_back(offers, mix, dishes)[..last] == cut_back(offers, mix, last)
+    prove mix[last] * lines[last].recipe.batch <= max_portions
+    if mix[last] >= offers[last].profits.size {
+      more_earns_no_more(
+        lines[last].recipe,
+        lines[last].demand,
+        offers[last].profits.size - 1,
+        mix[last],
+      )
+    }
+  }
+}
+
+// Once a batch doesn't pay, no later one does.
+proof fn more_earns_no_more(recipe: Recipe, estimate: Demand?, best: Int, batches: Int) {
+  require 0 <= best <= batches
+  require earnings(recipe, estimate, best + 1) <= earnings(recipe, estimate, best)
+  claim earnings(recipe, estimate, batches) <= earnings(recipe, estimate, best)
+
+  if batches > best and estimate is some(known) {
+    more_earns_no_more(recipe, estimate, best, batches - 1)
+    demand.later_batch_sells_less(
+      known,
+      best * recipe.batch,
+      (batches - 1) * recipe.batch,
+      recipe.batch,
+    )
+    mul_monotonic(
+      known.sales(batches * recipe.batch) - known.sales((batches - 1) * recipe.batch),
+      known.sales((best + 1) * recipe.batch) - known.sales(best * recipe.batch),
+      recipe.price.units,
+    )
+  }
+}
