@@ -1,5 +1,6 @@
 // The likely waste and takings of a plan, as averages over the estimated demand.
-import ./demand { Sales, certain }
+import ./book { Recipe }
+import ./demand { Demand, Sales, certain }
 import ./plan { Line, Plan }
 
 // The two ends differ only if she prepares more than the sellouts can speak for.
@@ -13,8 +14,43 @@ pub data Forecast {
   profit: Span = Span {},
 }
 
+// Each end is the nearest whole number of units to its exact amount.
+spec fn is_nearest(span: Span, low: Int, high: Int, unit: Int) -> Bool {
+  -unit < 2 * (span.low * unit - low) <= unit and -unit < 2 * (span.high * unit - high) <= unit
+}
+
+// At the least, nothing sells past the most that was ever sold.
+spec fn is_forecast_for(recipe: Recipe, known: Demand, prepared: Int, forecast: Forecast) -> Bool {
+  least = known.sales(min(prepared, known.chances.size - 1))
+  most = known.sales(prepared)
+  whole = prepared * certain
+  (cost, price) = (recipe.cost.units, recipe.price.units)
+  dollar = 100 * certain
+  is_nearest(forecast.waste, whole - most, whole - least, certain)
+    and is_nearest(forecast.waste_cost, (whole - most) * cost, (whole - least) * cost, dollar)
+    and is_nearest(forecast.takings, least * price, most * price, dollar)
+    and is_nearest(
+      forecast.profit,
+      least * price - whole * cost,
+      most * price - whole * cost,
+      dollar,
+    )
+}
+
 // Returns none if the dish is to be prepared, but its history is too thin.
 pub fn of_line(line: Line) -> Forecast? {
+  claim (result is none) == (line.demand is none and line.portions() > 0)
+  claim if result is some(forecast) and line.demand is some(known) {
+    is_forecast_for(line.recipe, known, line.portions(), forecast)
+  }
+
+  // It never promises more than selling every portion would bring.
+  claim if result is some(Forecast { waste, takings, .. }) {
+    0 <= waste.low <= waste.high <= line.portions()
+      and 0 <= takings.low <= takings.high
+      and takings.high * 100 <= line.portions() * line.recipe.price.units + 50
+  }
+
   prepared = line.portions()
   if prepared == 0 { return Forecast {} }
 

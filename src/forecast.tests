@@ -33,6 +33,13 @@ test "thin history has no forecast, and is left out of the total" {
   expect summary(of_plan(plan.make(book, saturday))) == "6 $12 $270 $150"
 }
 
+test "a dish with no forecast doesn't hide those below it" {
+  var book = five_saturdays()
+  book.dishes[0].entries.clear()
+  book.dishes[0].wanted[saturday] = 50
+  expect summary(of_plan(plan.make(book, saturday))) == "0-25 $0-13 $75-113 $38-75"
+}
+
 test "the largest figures don't overflow" {
   var book = five_saturdays()
   book.dishes[0].recipe = Recipe { name: "Crab", cost: 999.99, price: 999.99, batch: 9998 }
