@@ -77,6 +77,18 @@ pub fn parse_name(text: Str) -> Name {
 
 // Changes the dish at `index`, or adds one if that's none.
 pub fn Book.put_recipe(edit self, index: Size?, take recipe: Recipe) {
+  claim if fails { identical(self, old self) }
+  claim identical(self, Book { ..old self, dishes: @dishes })
+
+  // **No figure is lost:** a dish that's changed keeps its entries and its typed quantities.
+  claim if succeeds {
+    if index is some(at) {
+      identical(@dishes, (old @dishes).with_item_at(at, Dish { ..(old @dishes)[at], recipe }))
+    } else {
+      identical(@dishes, old @dishes + [Dish { recipe }])
+    }
+  }
+
   key = unicode.name_key(recipe.name)
   for at, dish in @dishes {
     if some(at) != index and unicode.name_key(dish.recipe.name) == key { fail Refusal.name_taken }
@@ -89,6 +101,11 @@ pub fn Book.marks_on(self, date: Date) -> Marks { @marks.get(date) else Marks {}
 
 // Closing a day keeps its entries, so that opening it again brings them back.
 pub fn Book.toggle(edit self, date: Date, mark: Mark) {
+  claim identical(self, Book { ..old self, marks: @marks })
+  claim every other: Date {
+    other == date or @marks.get(other) == (old @marks).get(other)
+  }
+
   edit marks = @marks.get_or_insert(date, Marks {})
   match mark {
     :rain => marks.is_rainy = not marks.is_rainy
@@ -97,10 +114,23 @@ pub fn Book.toggle(edit self, date: Date, mark: Mark) {
   }
 }
 
+// The two entries differ in this figure at most.
+spec fn keeps_the_rest(before: Entry, after: Entry, figure: Figure) -> Bool {
+  (figure == :prepared or after.prepared == before.prepared)
+    and (figure == :sold or after.sold == before.sold)
+    and (figure == :cost or after.cost == before.cost)
+    and (figure == :price or after.price == before.price)
+}
+
 pub fn Dish.enter(edit self, date: Date, figure: Figure, text: Str) {
   claim if fails { identical(self, old self) }
+  claim identical(self, Dish { ..old self, entries: @entries })
   claim every other: Date {
     other == date or @entries.get(other) == (old @entries).get(other)
+  }
+
+  claim if (old @entries).get(date) is some(before) {
+    @entries.get(date) is some(after) and keeps_the_rest(before, after, figure)
   }
 
   if figure != :prepared and not @entries.has(date) { fail Refusal.nothing_prepared }
@@ -115,6 +145,15 @@ pub fn Dish.enter(edit self, date: Date, figure: Figure, text: Str) {
 
 // Erasing the portions prepared erases the whole entry. A cost or a price goes back to the menu's.
 pub fn Dish.erase(edit self, date: Date, figure: Figure) {
+  claim identical(self, Dish { ..old self, entries: @entries })
+  claim every other: Date {
+    other == date or @entries.get(other) == (old @entries).get(other)
+  }
+
+  claim if figure != :prepared and (old @entries).get(date) is some(before) {
+    @entries.get(date) is some(after) and keeps_the_rest(before, after, figure)
+  }
+
   edit entry = @entries.get(date) else return
   match figure {
     :prepared => _ = @entries.swap_remove(date)

@@ -6,7 +6,7 @@ test "portions are whole numbers of up to four digits" {
   expect parse_portions("0") == 0 and parse_portions(" 9999 ") == 9999
   expect parse_portions(each("", "-1", "1.5", "10000", "ten")) fails :bad_portions
   expect parse_batch("1") == 1
-  expect parse_batch(each("0", "10000")) fails :bad_batch
+  expect parse_batch(each("", "ten", "0", "10000")) fails :bad_batch
 }
 
 test "a price is dollars and cents, and is never rounded" {
@@ -67,6 +67,26 @@ test "a new price on the menu leaves old entries alone" {
 
   book.dishes[0].erase(monday, :price)
   expect book.dishes[0].entries[monday].price == 6
+}
+
+test "a changed dish keeps its entries and what she typed for its plans" {
+  var book = Book { dishes: [laksa("50", "42")] }
+  book.dishes[0].wanted[monday] = 70
+  book.put_recipe(0, Recipe { name: "Curry laksa", cost: 3, price: 6, batch: 8 })
+  expect book.dishes[0].wanted.get(monday) == 70
+  expect book.dishes[0].entries == laksa("50", "42").entries
+}
+
+test "a day's own cost and price are kept until each is erased" {
+  var dish = laksa("50", "42")
+  dish.enter(monday, :price, "1.50")
+  dish.enter(monday, :cost, "3")
+  dish.enter(monday, :prepared, "60")
+  dish.enter(monday, :sold, "55")
+  expect dish.entries[monday] == Entry { prepared: 60, sold: 55, cost: 3, price: 1.50 }
+
+  dish.erase(monday, :cost)
+  expect dish.entries[monday] == Entry { prepared: 60, sold: 55, cost: 2, price: 1.50 }
 }
 
 test "each mark is turned on and off by itself" {
