@@ -231,6 +231,22 @@ fn App.add_batches(edit self, step: Step) {
 }
 
 fn App.save_list(edit self) {
+  // The list is for the day being planned, which is open and hasn't passed.
+  claim if succeeds {
+    @list_to_save is some(list)
+      and list.date == @plan_day
+      and list.date >= @today
+      and list.marks == @book.marks_on(@plan_day)
+      and not list.marks.is_closed
+      and list.capacity == @book.capacity
+  }
+
+  // Today or any later day is refused only for what's wrong with its own plan.
+  claim if @plan_day >= @today
+      and prep_list.from_plan((old self).current_plan(), @book.marks_on(@plan_day)) returns list {
+    succeeds and @list_to_save == some(list)
+  }
+
   if @plan_day < @today { fail Refusal.past_day }
   @list_to_save = prep_list.from_plan(@current_plan(), @book.marks_on(@plan_day))
 }

@@ -1,5 +1,5 @@
 import ./driver { Driver, delete, down, escape }
-import ./fixtures { five_saturdays, two_dishes }
+import ./fixtures { days_ago, five_saturdays, friday, saturday, two_dishes }
 
 fn planning() -> Driver {
   var driver = Driver.new(five_saturdays())
@@ -69,4 +69,34 @@ test "s saves the quantity that's being typed, but not for a day that has passed
   expect driver.press("t130s").contains("Not saved") and driver.app.list_to_save is none
   _ = driver.press("85s")
   expect driver.app.list_to_save?.items.map(item => item.batches) == some([9, 3])
+}
+
+test "a list can be saved on the morning itself" {
+  var driver = planning()
+  _ = driver.press("[40\r25s")
+  expect driver.app.list_to_save?.date == some(friday)
+  expect driver.app.list_to_save?.items.map(item => item.batches) == some([4, 1])
+}
+
+test "a closed day next week takes no quantity, and gets no list" {
+  var driver = planning()
+  expect driver.press("]]]]]]]c").contains("Saturday 16 Jan 2027, in 8 days")
+  expect driver.press(each("s", "5", "+", delete)).contains("marked closed")
+  expect driver.app.list_to_save is none and driver.app.book.dishes == five_saturdays().dishes
+}
+
+test "a list has its own day's marks, even if today and tomorrow are closed" {
+  var book = five_saturdays()
+  for date in [friday, saturday] { book.toggle(date, :closed) }
+
+  var driver = Driver.new(book)
+  _ = driver.press("p]]]]]]]hs")
+  list = driver.app.list_to_save else panic("there's no list")
+  expect list.date == days_ago(-8)
+  expect list.to_text().starts_with("Prep list for Saturday 16 Jan 2027 (holiday)\n")
+}
+
+test "the panel names the planned day's weather, and not today's" {
+  var driver = planning()
+  expect driver.press("r").contains("Laksa on rainy weekends and holidays")
 }

@@ -24,7 +24,9 @@ pub fn from_plan(day: Plan, marks: Marks) -> PrepList {
 
   // Each dish gets the suggestion, or else the fewest batches that cover what she typed.
   claim if succeeds {
-    result.capacity == day.capacity
+    result.date == day.date
+      and result.marks == marks
+      and result.capacity == day.capacity
       and result.items.size == day.lines.size
       and every at, line in day.lines {
         result.items[at].name == line.recipe.name
