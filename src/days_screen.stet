@@ -12,10 +12,10 @@ const columns = [
   ui.TableColumn { title: "Dish" },
   ui.TableColumn { title: "Prepared ", width: :fixed(9), align: :right },
   ui.TableColumn { title: "Sold ", width: :fixed(7), align: :right },
-  ui.TableColumn { title: "Cost ", width: :fixed(8), align: :right },
-  ui.TableColumn { title: "Price ", width: :fixed(8), align: :right },
+  ui.TableColumn { title: "Cost ", width: :fixed(9), align: :right },
+  ui.TableColumn { title: "Price ", width: :fixed(9), align: :right },
   ui.TableColumn { title: "Left", width: :fixed(8), align: :right },
-  ui.TableColumn { title: "Takings", width: :fixed(10), align: :right },
+  ui.TableColumn { title: "Takings", width: :fit, align: :right },
 ]
 
 pub const help = [

@@ -20,6 +20,13 @@ test "a day can have its own cost and price" {
     == "Laksa 60 50 [2.20] 5.50 10 $275.00"
 }
 
+test "the largest figures are shown in full, even as they're typed" {
+  var driver = Driver.new(two_dishes())
+  expect driver.press("9999\r9999{right}999.99").contains("[999.99_]")
+  expect driver.press("{right}999.99").contains("[999.99_]")
+  expect driver.line_after("\r", "Laksa") == "Laksa 9999 9999 999.99 999.99 sold out $9,998,900.01"
+}
+
 test "a figure that's refused stays in its cell, to be corrected" {
   var driver = Driver.new(two_dishes())
   screen = driver.press("60\r611{each("\r", down, "[", "m", "q")}")

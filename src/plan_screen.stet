@@ -10,14 +10,15 @@ import ./widgets {
   typing_keys,
 }
 
+// A range can be too wide for any fixed column, so the dish's name gives way to it.
 const columns = [
   ui.TableColumn { title: "Dish" },
   ui.TableColumn { title: "History", width: :fixed(12) },
-  ui.TableColumn { title: "Suggest", width: :fixed(7), align: :right },
+  ui.TableColumn { title: "Suggest", width: :fixed(8), align: :right },
   ui.TableColumn { title: "Prepare ", width: :fixed(8), align: :right },
   ui.TableColumn { title: "Batches", width: :fixed(7), align: :right },
-  ui.TableColumn { title: "Waste", width: :fixed(7), align: :right },
-  ui.TableColumn { title: "Takings", width: :fixed(11), align: :right },
+  ui.TableColumn { title: "Waste", width: :fit, align: :right },
+  ui.TableColumn { title: "Takings", width: :fit, align: :right },
 ]
 
 pub const help = [
@@ -82,7 +83,7 @@ fn totals(day: Plan) {
   })
 
   total = forecast.of_plan(day)
-  ui.label(
+  ui.text(
     "Likely waste {total.waste.portions()} ({total.waste_cost.dollars()})   "
       + "Takings {total.takings.dollars()}   Profit {total.profit.dollars()}",
     strong,

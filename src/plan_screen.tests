@@ -1,5 +1,6 @@
+import ./book { Recipe }
 import ./driver { Driver, delete, down, escape }
-import ./fixtures { days_ago, five_saturdays, friday, saturday, two_dishes }
+import ./fixtures { days_ago, five_saturdays, friday, record_saturdays, saturday, two_dishes }
 
 fn planning() -> Driver {
   var driver = Driver.new(five_saturdays())
@@ -39,6 +40,27 @@ test "plus and minus step by a batch, even from a quantity that's being typed" {
 test "going over the capacity is shown" {
   var driver = planning()
   expect driver.line_after("130", "portions") == "205 of 200 portions 5 over capacity"
+}
+
+test "a suggestion of a thousand or more is shown in full" {
+  var book = five_saturdays()
+  book.capacity = 2000
+  record_saturdays(edit book.dishes[1], [(1000, 1000); 5])
+
+  var driver = Driver.new(book)
+  expect driver.line_after("p", "Otah") == "Otah all sold out try 1025 1025 41×25 0-25 $1500-1538"
+}
+
+test "the largest forecast is shown in full" {
+  var book = five_saturdays()
+  book.dishes[0].recipe = Recipe { name: "Crab", cost: 999.99, price: 999.99, batch: 9998 }
+  record_saturdays(edit book.dishes[0], [(9999, 9999); 5])
+  _ = book.dishes.pop()
+
+  var driver = Driver.new(book)
+  expect driver.line_after("p9999\r", "Crab")
+    == "Crab all sold out 0 [19996] 2×9998 0-9997 $9998900-19995800"
+  expect driver.press("").contains("-$9996900 to $0") and not driver.press("").contains("…")
 }
 
 test "thin history has no suggestion or forecast" {
