@@ -24,6 +24,12 @@ test "the forecast follows each digit, in whole batches" {
   expect driver.line_after("\r", "Laksa") == "Laksa 5 days 60 80 8×10 20 $300"
 }
 
+test "what's being typed counts for the selected dish alone" {
+  var driver = planning()
+  expect driver.line_after("{down}30", "Otah") == "Otah all sold out try 75 [30_] 2×25 0 $75"
+  expect driver.line_after("", "Laksa") == "Laksa 5 days 60 60 6×10 6 $270"
+}
+
 test "Escape and Delete go back to the suggestion" {
   var driver = planning()
   expect driver.line_after(each("75{escape}", "75\r\r{delete}"), "Laksa")
