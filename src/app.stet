@@ -86,6 +86,11 @@ pub type App {
   // Why the book isn't saved, for as long as it isn't.
   pub save_problem: Text? = none,
 }
+  // The book is saved when its revision moves on, so no change may slip past that.
+  claim every method {
+    @revision > old @revision
+      or (@revision == old @revision and identical(@book.value, old @book.value))
+  }
 
 pub fn App.new(take book: Book, today: Date) -> App {
   dialog: Dialog? = if book.capacity == 0 { :capacity("") } else { none }
@@ -102,7 +107,27 @@ pub fn App.date(self) -> Date {
   if @screen == :plan { @plan_day } else { @day }
 }
 
+// Only the selected dish's entry for the day on Days, and its quantity on Plan, may differ.
+spec fn keeps_other_figures(before: App, after: Book) -> Bool {
+  after.capacity == before.book.capacity
+    and after.dishes.size == before.book.dishes.size
+    and every at, dish in before.book.dishes {
+      after.dishes[at].recipe == dish.recipe
+        and every date: Date {
+          (at == before.row and date == before.day)
+            or after.dishes[at].entries.get(date) == dish.entries.get(date)
+        }
+        and every date: Date {
+          (at == before.row and date == before.plan_day)
+            or after.dishes[at].wanted.get(date) == dish.wanted.get(date)
+        }
+    }
+}
+
 pub fn App.act(edit self, action: Action) {
+  // **No figure is lost:** but for undo and the dialogs, an action changes only the selected ones.
+  claim if action is not :undo | :confirm { keeps_other_figures(old self, @book.value) }
+
   @warning.clear()
   @notice.clear()
   before = @plan_inputs()
