@@ -28,6 +28,10 @@ const time_to_stop = 5s
 const retry_interval = 3s
 const calendar_interval = 1m
 
+// The sheet is only saved once the folder has been locked, and what was there has been read.
+claim before storage.save(_, _) { storage.open returned _ and storage.load returned _ }
+claim never uses files except [files.read, storage.open, storage.save, storage.save_list]
+
 type Failure { message: LogLine }
 
 // `tried_revision` is the last one that a save was tried for.

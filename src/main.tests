@@ -7,6 +7,7 @@ import server/scenarios {
 import tasks
 import time
 import ./book { Book }
+import ./fixtures { five_saturdays }
 
 fn screen(program: HostProcess) -> Text {
   var pane = tui.Pane.new(80, 24, 0)
@@ -85,6 +86,30 @@ test "a sheet that can't be saved is printed at the end" with scenarios {
   })
 }
 
+test "a change that wasn't saved is tried again at the end, and printed if that fails"
+    with scenarios {
+  scenarios.run(main, autostart: false, () => {
+    program = start()
+    press(program, "250\rnLaksa\r2\r4.5\r10\rd", "Prepared")
+    set_free_bytes(0)
+    press(program, "61\r", "NOT SAVED")
+    has_room = each(true, false)
+    if has_room { set_free_bytes(1 << 30) }
+
+    program.type_text("q")
+    expect program.wait_for_exit(10s) == if has_room { 0 } else { 1 }
+    expect saved_book().dishes[0].entries.any((_, entry) => entry.prepared == 61) == has_room
+    expect program.stdout().contains(`"prepared": 61`) == not has_room
+  })
+}
+
+test "an undo is saved too" with scenarios {
+  scenarios.run(main, autostart: false, () => {
+    press(start(), "250\rc300\ru", "Undone.")
+    expect saved_book().capacity == 250
+  })
+}
+
 test "a crash, a power cut or a bad disk leaves the old sheet or the new one" with scenarios {
   scenarios.run(main, autostart: false, () => {
     first = start()
@@ -111,6 +136,15 @@ test "a sheet that can't be read is left alone" with scenarios {
     result = run_command("stall")
     expect result.exit_code == 1 and result.stderr.contains("can't read sheet.json")
     expect read_file("stall/sheet.json") == damaged
+  })
+}
+
+test "a sheet that can't be opened isn't taken for an empty one" with scenarios {
+  scenarios.run(main, autostart: false, () => {
+    write_file("stall/sheet.json", `{"capacity":250}`)
+    main_host().edit_disk(disk => disk.denied = ["stall/sheet.json"])
+    result = run_command(each("stall", "stall --sample"))
+    expect result.exit_code == 1 and result.stderr.contains("can't read sheet.json")
   })
 }
 
@@ -147,6 +181,31 @@ test "it says so if a prep list can't be saved" with scenarios {
   })
 }
 
+test "a prep list that's saved at the second try isn't reported as lost" with scenarios {
+  scenarios.run(main, autostart: false, () => {
+    program = start()
+    press(program, "250\rnLaksa\r2\r4.5\r10\rp45\r", "5×10")
+    set_free_bytes(0)
+    press(program, "s", "prep list wasn't saved")
+    set_free_bytes(1 << 30)
+    press(program, "s", "Saved prep-")
+    program.type_text("q")
+    expect program.wait_for_exit(10s) == 0
+  })
+}
+
+// The simulated clock starts just after 09:00 UTC, which is 17:00 in Singapore.
+test "the day changes at her own midnight" with scenarios {
+  scenarios.run(main, autostart: false, settings: ["TZ=SGT-8"], () => {
+    program = start()
+    press(program, "250\rnLaksa\r2\r4.5\r10\rd", "Monday 1 Mar 2027, today")
+    _ = tasks.sleep(6h + 50m)
+    press(program, "]", "hasn't come yet")
+    _ = tasks.sleep(15m)
+    press(program, "]", "Tuesday 2 Mar 2027, today")
+  })
+}
+
 test "a sheet that's left open overnight moves on to the new day" with scenarios {
   scenarios.run(main, autostart: false, () => {
     program = start()
@@ -167,5 +226,14 @@ test "the sample fills a new folder, and never replaces a sheet" with scenarios 
     result = run_command("stall --sample")
     expect result.exit_code == 1 and result.stderr.contains("already has a sheet")
     expect saved_book().capacity == 250
+  })
+}
+
+test "the sample doesn't replace a sheet that has dishes but no capacity" with scenarios {
+  scenarios.run(main, autostart: false, () => {
+    sheet = json.encode(Book { ..five_saturdays(), capacity: 0 })
+    write_file("stall/sheet.json", sheet)
+    expect run_command("stall --sample").stderr.contains("already has a sheet")
+    expect read_file("stall/sheet.json") == sheet
   })
 }
