@@ -56,6 +56,14 @@ test "she can go back to any day, but not past today" {
   expect driver.press("]").contains("hasn't come yet") and driver.app.day == friday
 }
 
+test "an earlier day shows its own figures and totals" {
+  var driver = Driver.new(two_dishes())
+  expect driver.line_after("60\r52[{left}30\r20{left}", "Laksa")
+    == "Laksa [30] 20 2.00 5.00 10 $100.00"
+  expect driver.line_after("", "Profit") == "Left over 10 Takings $100.00 Profit $40.00"
+  expect driver.line_after("t", "Profit") == "Left over 8 Takings $260.00 Profit $140.00"
+}
+
 test "marks belong to one day" {
   var driver = Driver.new(two_dishes())
   expect driver.press("rh").contains("[x] rain  [x] holiday  [ ] closed")

@@ -1,4 +1,4 @@
-import ./book { Recipe }
+import ./book { Dish, Recipe }
 import ./driver { Driver, delete, down, escape }
 import ./fixtures { days_ago, five_saturdays, friday, record_saturdays, saturday, two_dishes }
 
@@ -89,6 +89,20 @@ test "the panel explains the selected dish" {
   expect screen.contains("Otah on dry Saturdays") and screen.contains("Always sold out")
   expect screen.contains("50+ 50+ 50+ 50+ 50+") and screen.contains("75▲")
   expect driver.press("r").contains("History is too thin")
+}
+
+test "the last dish of a long menu is flagged too" {
+  var book = five_saturdays()
+  book.dishes = List.filled_by(30, at => Dish {
+    ..book.dishes[1],
+    recipe: Recipe { ..book.dishes[1].recipe, name: "Dish {at + 1}" },
+  })
+
+  var driver = Driver.new(book)
+  expect driver.line_after("p{down.repeat(29)}", "Dish 30").starts_with("Dish 30 all sold out")
+  expect driver.press("").contains("Always sold out")
+  expect driver.line_after("r", "Dish 30").starts_with("Dish 30 too thin")
+  expect driver.press("").contains("History is too thin")
 }
 
 test "s saves the quantity that's being typed, but not for a day that has passed" {

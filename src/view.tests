@@ -1,3 +1,4 @@
+import ./book { Book }
 import ./driver { Driver }
 import ./fixtures { five_saturdays }
 
@@ -5,6 +6,12 @@ test "u undoes a change on any screen" {
   var driver = Driver.new(five_saturdays())
   expect driver.press("{each("60\r", "p+", "mc5\r")}u").contains("Undone.")
   expect driver.app.book.value == five_saturdays()
+}
+
+test "with no dishes, Days and Plan point to the menu" {
+  var driver = Driver.new(Book { capacity: 200 })
+  expect driver.press("{each("d", "p")}5\r+s").contains("Press m for the menu")
+  expect driver.app.book.value == Book { capacity: 200 }
 }
 
 test "no keys or clicks break a screen of any size" (columns: u8, rows: u8, choices: List<u8>) {
