@@ -99,14 +99,9 @@ fn latest_days(book: Book, dish: Dish, date: Date, likeness: Likeness) -> List<P
   claim are_latest(book, dish, date, likeness, result)
 
   var days = all_similar_days(book, dish, date, likeness)
-  spec unsorted = days
   days.sort_by_int(day => -day.date.day_number())
-  proof permutation_distinct(days, unsorted, day => day.date)
   prove every i in 0..days.size {
     every j in 0..i { days[i].date < days[j].date }
-  } by {
-    time.epoch_day_is_monotonic(days[i].date, days[j].date)
-    time.epoch_day_is_monotonic(days[j].date, days[i].date)
   }
 
   prove every past, _ in dish.entries {

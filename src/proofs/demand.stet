@@ -7,7 +7,6 @@ proof fn covers_what_sold(days: [Observation], served: Int) {
 
   if served >= 0 {
     covers_what_sold(days, served - 1)
-    prove ended_at(days, served) + went_past(days, served) <= went_past(days, served - 1)
     if ended_at(days, served) > 0 {
       step_keeps_share(
         kaplan_meier(days, served - 1),
@@ -27,9 +26,6 @@ proof fn step_keeps_share(chance: Int, slack: Int, days: Int, went_on: Int, at_r
 
   spec next = chance * went_on / at_risk + slack + 1
   prove next * at_risk >= (chance + slack) * went_on
-  mul_monotonic((chance + slack) * went_on, next * at_risk, days)
-  mul_monotonic(certain * at_risk, (chance + slack) * days, went_on)
-  prove next * days * at_risk >= certain * went_on * at_risk
 }
 
 proof fn sales_up_to_most_sold(demand: Demand, portions: Int) {
@@ -54,19 +50,5 @@ pub proof fn later_batch_sells_less(demand: Demand, earlier: Int, later: Int, ba
   claim demand.sales(later + batch) - demand.sales(later)
     <= demand.sales(earlier + batch) - demand.sales(earlier)
 
-  if batch > 0 {
-    later_batch_sells_less(demand, earlier, later, batch - 1)
-    chances_fall(
-      demand,
-      min(earlier + batch - 1, demand.chances.size - 1),
-      min(later + batch - 1, demand.chances.size - 1),
-    )
-  }
-}
-
-proof fn chances_fall(demand: Demand, earlier: Int, later: Int) {
-  require 0 <= earlier <= later < demand.chances.size
-  claim demand.chances[later] <= demand.chances[earlier]
-
-  if earlier < later { chances_fall(demand, earlier, later - 1) }
+  if batch > 0 { later_batch_sells_less(demand, earlier, later, batch - 1) }
 }

@@ -109,10 +109,5 @@ proof fn more_earns_no_more(recipe: Recipe, estimate: Demand?, best: Int, batche
       (batches - 1) * recipe.batch,
       recipe.batch,
     )
-    mul_monotonic(
-      known.sales(batches * recipe.batch) - known.sales((batches - 1) * recipe.batch),
-      known.sales((best + 1) * recipe.batch) - known.sales(best * recipe.batch),
-      recipe.price.units,
-    )
   }
 }
