@@ -16,6 +16,7 @@
 
 ## Other rules
 - Portions go up to 9,999, and a cost or a price up to $999.99. Two dishes can't have the same name.
+- A cell takes up to six characters. A dish's name is shortened to make room for the figures beside it.
 - Only one copy of the program can have a folder open. A sheet.json that can't be read is left alone, and the program doesn't start.
 - If a save fails, the screen says NOT SAVED and the save is tried again every few seconds. If it still fails at the end, the sheet is printed, and the exit code is 1.
 - "Today" is by the computer's time zone. Figures can't be entered for a day that hasn't come, or on a closed day. Closing a day hides its figures, and opening it again brings them back.
