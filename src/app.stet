@@ -207,7 +207,7 @@ fn App.go_to(edit self, date: Date) {
   if @screen == :plan {
     @plan_day = date
   } else {
-    if date > @today { fail Refusal.future_day }
+    if date > @today and date > @day { fail Refusal.future_day }
     @day = date
   }
 }
@@ -231,6 +231,8 @@ fn App.finish_typing(edit self) {
   if @screen == :plan {
     @set_wanted(parse_portions(@typed))
   } else {
+    // The clock may have been set back since she came to this day.
+    if @day > @today { fail Refusal.future_day }
     (row, date, figure, text) = (@row, @day, @figure, copy @typed)
     @change((edit book) => book.dishes[row].enter(date, figure, text))
   }
