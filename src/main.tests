@@ -2,7 +2,8 @@
 import json
 import extra/tui
 import server/scenarios {
-  HostProcess, becomes_true, main_host, read_file, run_command, start_command, write_file,
+  HostProcess, becomes_true, main_host, move_clock, read_file, run_command, start_command,
+  write_file,
 }
 import tasks
 import time
@@ -213,6 +214,17 @@ test "a sheet that's left open overnight moves on to the new day" with scenarios
     _ = tasks.sleep(24h + 1m)
     press(program, "", ", yesterday")
     press(program, "]", ", today")
+  })
+}
+
+// While a laptop sleeps, the date moves on and its timers don't.
+test "t goes to the new day as soon as the computer wakes" with scenarios {
+  scenarios.run(main, autostart: false, () => {
+    program = start()
+    press(program, "250\rnLaksa\r2\r4.5\r10\rd60\r60\r", "sold out")
+    move_clock(24h)
+    press(program, "t80\r", " of 80")
+    expect saved_book().dishes[0].entries.map((_, entry) => entry.prepared) == [60, 80]
   })
 }
 
