@@ -9,6 +9,7 @@ import tasks
 import time
 import ./book { Book }
 import ./fixtures { five_saturdays }
+import ./wording
 
 fn screen(program: HostProcess) -> Text {
   var pane = tui.Pane.new(80, 24, 0)
@@ -227,6 +228,28 @@ test "t goes to the new day as soon as the computer wakes" with scenarios {
     expect saved_book().dishes[0].entries.map((_, entry) => entry.prepared) == [60, 80]
   })
 }
+
+type Hours = Int where -72 <= it <= 72
+type Seconds = Int where 0 <= it <= 90
+
+test "however the clock moves, each key goes by the date on which it's pressed" (
+  moves: [(Hours, Seconds); 3],
+) with scenarios {
+  scenarios.run(main, autostart: false, () => {
+    program = start()
+    press(program, "250\rnLaksa\r2\r4.5\r10\r", "4.50")
+    for (hours, seconds) in moves {
+      _ = tasks.sleep(1s * seconds)
+      move_clock(1h * hours)
+      program.type_text("dt")
+      expect becomes_true(1s, () => screen(program).contains("{long_date_in(0h)}, today"))
+      program.type_text("pt")
+      expect becomes_true(1s, () => screen(program).contains("{long_date_in(24h)}, tomorrow"))
+    }
+  })
+}
+
+fn long_date_in(later: Duration) -> Text { wording.long_date(time.date(Clock.now() + later)) }
 
 test "the sample fills a new folder, and never replaces a sheet" with scenarios {
   scenarios.run(main, autostart: false, () => {
