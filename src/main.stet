@@ -64,9 +64,11 @@ fn save_list(folder: Path, edit state: State) {
 
 fn today_in(local: Zone) -> Date { local.to_local(Clock.now()).date }
 
-// The sheet may be left open overnight.
+// The sheet may be left open overnight. Timers stand still while the computer sleeps, so the date
+// is read before every key, and the timer only redraws an idle screen.
 fn follow_calendar(edit state: State) {
-  if ui.every("calendar", calendar_interval) { state.app.today = today_in(state.zone) }
+  state.app.today = today_in(state.zone)
+  _ = ui.every("calendar", calendar_interval)
 }
 
 // Takes over the terminal, runs the view until it ends, and then puts the terminal back.
