@@ -29,6 +29,11 @@ fn start() -> HostProcess {
   program
 }
 
+// What the program said on its way out.
+fn last_words(program: HostProcess) -> Text {
+  copy (program.terminal_output().cut_text("prepsheet: ").1 else "")
+}
+
 fn saved_book() -> Book {
   json.decode_saved<Book>(read_file("stall/sheet.json") else panic("nothing was saved"))
 }
@@ -180,6 +185,18 @@ test "it says so if a prep list can't be saved" with scenarios {
     program.type_text("q")
     expect program.wait_for_exit(10s) == 1
       and screen(program).contains("last prep list wasn't saved")
+  })
+}
+
+test "a prep list that wasn't saved is reported even if the sheet wasn't either" with scenarios {
+  scenarios.run(main, autostart: false, () => {
+    program = start()
+    press(program, "250\rnLaksa\r2\r4.5\r10\rp45s", "Saved prep-")
+    set_free_bytes(0)
+    program.type_text("90sq")
+    expect program.wait_for_exit(10s) == 1 and (tomorrows_list() else "").contains("5 batches")
+    expect last_words(program).contains("can't save the sheet")
+    expect last_words(program).contains("prep list")
   })
 }
 
