@@ -213,6 +213,41 @@ test "a prep list that's saved at the second try isn't reported as lost" with sc
   })
 }
 
+type DaysAhead = Int where 1 <= it <= 3
+
+test "at the end she's told of exactly the prep lists that aren't in the folder" (
+  saves: [(DaysAhead, Bool); 3],
+  has_room_at_end: Bool,
+) with scenarios {
+  scenarios.run(main, autostart: false, () => {
+    program = start()
+    press(program, "250\rnLaksa\r2\r4.5\r10\rp", "too thin")
+
+    // Each list has a quantity of its own, so an earlier one for its day can't pass for it.
+    var asked = Map<Int, Int>()
+    for at, (ahead, has_room) in saves {
+      set_free_bytes(if has_room { 1 << 30 } else { 0 })
+      asked[ahead] = 10 * (at + 1)
+      program.type_text("t{"]".repeat(ahead - 1)}{asked[ahead]}s")
+      _ = tasks.sleep(1s)
+    }
+
+    set_free_bytes(if has_room_at_end { 1 << 30 } else { 0 })
+    program.type_text("q")
+    exit_code = program.wait_for_exit(10s)
+
+    var is_any_lost = false
+    for ahead, portions in asked {
+      list = read_file("stall/prep-{time.date(Clock.now() + 24h * ahead)}.txt") else ""
+      is_lost = not list.contains("Total: {portions} ")
+      expect last_words(program).contains(long_date_in(24h * ahead)) == is_lost
+      if is_lost { is_any_lost = true }
+    }
+
+    expect exit_code == if is_any_lost { 1 } else { 0 }
+  })
+}
+
 // The simulated clock starts just after 09:00 UTC, which is 17:00 in Singapore.
 test "the day changes at her own midnight" with scenarios {
   scenarios.run(main, autostart: false, settings: ["TZ=SGT-8"], () => {
