@@ -18,7 +18,9 @@
 - Portions go up to 9,999, and a cost or a price up to $999.99. Two dishes can't have the same name.
 - A cell takes up to six characters. A dish's name is shortened to make room for the figures beside it.
 - Only one copy of the program can have a folder open. A sheet.json that can't be read is left alone, and the program doesn't start.
-- If a save fails, the screen says NOT SAVED and the save is tried again every few seconds. If it still fails at the end, the sheet is printed, and the exit code is 1.
+- If the sheet's save fails, the screen says NOT SAVED and the save is tried again every few seconds. If it still fails at the end, the sheet is printed.
+- If a prep list's save fails, the screen says so, and any earlier list for that day stays until she saves again. At the end, each day whose latest list wasn't saved is named.
+- If anything is unsaved at the end, the exit code is 1, unless a signal stopped the program.
 - "Today" is by the computer's time zone. Figures can't be entered for a day that hasn't come, or on a closed day. Closing a day hides its figures, and opening it again brings them back.
 - A day's entry takes the menu's cost and price when it's first made, and keeps them unless she types others. Erasing a cost or a price puts the menu's back, and erasing the portions prepared erases the entry.
 - Moving on from a cell, or pressing q, enters what was typed there. If that's refused, she stays in the cell. Escape and Ctrl-C drop it.

@@ -14,6 +14,7 @@ import ./book { Book }
 import ./sample
 import ./storage
 import ./view
+import ./wording { long_date }
 
 // Recommends how many portions a food stall should prepare, and keeps its figures in FOLDER.
 data Options {
@@ -34,8 +35,14 @@ claim never uses files except [files.read, storage.open, storage.save, storage.s
 
 type Failure { message: LogLine }
 
-// `tried_revision` is the last one that a save was tried for.
-type State { app: App, zone: Zone, tried_revision: Size = 0, is_list_unsaved: Bool = false }
+type State {
+  app: App,
+  zone: Zone,
+  // The last revision that a save was tried for.
+  tried_revision: Size = 0,
+  // The days whose latest prep list couldn't be saved.
+  unsaved_lists: Set<Date> = Set(),
+}
 
 fn State.is_saved(self) -> Bool {
   @tried_revision == @app.revision and @app.save_problem is none
@@ -54,11 +61,11 @@ fn autosave(folder: Path, edit state: State) {
 fn save_list(folder: Path, edit state: State) {
   list = state.app.list_to_save.take() else return
   name = storage.save_list(folder, list) catch e {
-    state.is_list_unsaved = true
+    state.unsaved_lists.add(list.date)
     return state.app.warning.add("The prep list wasn't saved: {e}")
   }
 
-  state.is_list_unsaved = false
+  _ = state.unsaved_lists.swap_remove(list.date)
   state.app.notice = "Saved {name} in the stall's folder."
 }
 
@@ -89,11 +96,19 @@ fn run_on_screen(folder: Path, edit state: State) -> ui.Ending {
   ending
 }
 
-fn save_or_print(folder: Path, state: State) {
-  if state.is_saved() { return }
-  storage.save(folder, state.app.book.value) catch e {
-    Console.print(storage.to_json(state.app.book.value))
-    fail Failure { message: "can't save the sheet, so it's printed above: {e}" }
+// Tries the sheet once more, and fails with all that's unsaved. She may have quit before she saw
+// the warnings.
+fn finish_saving(folder: Path, state: State) {
+  var problems = state.unsaved_lists.map(date => "the prep list for {long_date(date)} wasn't saved")
+  if not state.is_saved() {
+    storage.save(folder, state.app.book.value) catch e {
+      Console.print(storage.to_json(state.app.book.value))
+      problems.push("can't save the sheet, so it's printed above: {e}")
+    }
+  }
+
+  if not problems.is_empty() {
+    fail Failure { message: system.unquoted_line(problems.join("; ")) }
   }
 }
 
@@ -125,14 +140,11 @@ fn run(folder: Path, wants_sample: Bool) -> ui.Ending {
   today = today_in(local)
   var state = State { app: App.new(starting_book(folder, wants_sample, today), today), zone: local }
   ending = run_on_screen(folder, edit state) catch e {
-    save_or_print(folder, state)
+    finish_saving(folder, state)
     fail Failure { message: "can't use the terminal: {e}" }
   }
 
-  save_or_print(folder, state)
-
-  // She may have quit before she saw the warning.
-  if state.is_list_unsaved { fail Failure { message: "the last prep list wasn't saved" } }
+  finish_saving(folder, state)
   ending
 }
 

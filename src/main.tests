@@ -9,7 +9,6 @@ import tasks
 import time
 import ./book { Book }
 import ./fixtures { five_saturdays }
-import ./wording
 
 fn screen(program: HostProcess) -> Text {
   var pane = tui.Pane.new(80, 24, 0)
@@ -184,7 +183,7 @@ test "it says so if a prep list can't be saved" with scenarios {
     expect tomorrows_list() is none
     program.type_text("q")
     expect program.wait_for_exit(10s) == 1
-      and screen(program).contains("last prep list wasn't saved")
+      and screen(program).contains("the prep list for Tuesday 2 Mar 2027 wasn't saved")
   })
 }
 
@@ -301,7 +300,7 @@ test "however the clock moves, each key goes by the date on which it's pressed" 
   })
 }
 
-fn long_date_in(later: Duration) -> Text { wording.long_date(time.date(Clock.now() + later)) }
+fn long_date_in(later: Duration) -> Text { long_date(time.date(Clock.now() + later)) }
 
 test "the sample fills a new folder, and never replaces a sheet" with scenarios {
   scenarios.run(main, autostart: false, () => {
