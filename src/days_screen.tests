@@ -100,3 +100,13 @@ test "the days before are listed for the selected dish" {
   expect driver.line_after("", "4 Jan") == "│ Mon 4 Jan closed │"
   expect driver.line_after(down, "7 Jan") == "│ Thu 7 Jan - │"
 }
+
+test "the cursor is still on Sold after she has typed tomorrow's quantities" {
+  var driver = Driver.new(two_dishes())
+  expect driver.line_after("60\rp90\r50\rd52\r", "Laksa") == "Laksa 60 52 2.00 5.00 8 $260.00"
+}
+
+test "undoing a change to the menu leaves Days on its date" {
+  var driver = Driver.new(two_dishes())
+  expect driver.line_after("[mc300\rdtud", "Jan 2027").starts_with("Friday 8 Jan 2027, today")
+}
