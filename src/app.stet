@@ -162,11 +162,11 @@ fn App.apply(edit self, action: Action) {
   match action {
     :show(screen) => @screen = screen
     :select(row) => if row < @book.dishes.size { @row = row }
-    :next_figure => @figure = Figure.all.get(Int(@figure) + 1) else @figure
-    :previous_figure => @figure = Figure.all.get(Int(@figure) - 1) else @figure
+    :next_figure => @move_across(1)
+    :previous_figure => @move_across(-1)
     :next_day => @go_to(@date().plus_days(1) else return)
     :previous_day => @go_to(@date().plus_days(-1) else return)
-    :reset_day => if @screen == :plan { @plan_day = day_after(@today) } else { @day = @today }
+    :reset_day => @set_date(if @screen == :plan { day_after(@today) } else { @today })
     :toggle(mark) => @toggle(mark)
     :type_char(char) => if has_dish { @type_char(char) }
     :backspace => _ = @typed.pop()
@@ -201,19 +201,28 @@ fn App.change(edit self, update: fn(edit Book) fails Refusal) {
 fn App.undo(edit self) {
   if not @typed.is_empty() { return @typed.clear() }
   version = @earlier.pop() else fail Refusal.nothing_to_undo
-  (@book, @screen, @row, @figure) = (version.book, version.screen, version.row, version.figure)
-  if @screen == :plan { @plan_day = version.date } else { @day = version.date }
+  (@book, @screen, @row) = (version.book, version.screen, version.row)
+  if @screen == :days { @figure = version.figure }
+  @set_date(version.date)
   @revision += 1
   @notice = "Undone."
 }
 
 fn App.go_to(edit self, date: Date) {
-  if @screen == :plan {
-    @plan_day = date
-  } else {
-    if date > @today and date > @day { fail Refusal.future_day }
-    @day = date
+  if @screen == :days and date > @today and date > @day { fail Refusal.future_day }
+  @set_date(date)
+}
+
+fn App.set_date(edit self, date: Date) {
+  match @screen {
+    :days => @day = date
+    :plan => @plan_day = date
+    :menu => {}
   }
+}
+
+fn App.move_across(edit self, step: Step) {
+  if @screen == :days { @figure = Figure.all.get(Int(@figure) + step) else @figure }
 }
 
 fn App.toggle(edit self, mark: Mark) {
@@ -288,7 +297,7 @@ fn App.advance(edit self) {
     @figure = :sold
   } else {
     @row = (@row + 1) % @book.dishes.size
-    if @figure == :sold { @figure = :prepared }
+    if @screen == :days and @figure == :sold { @figure = :prepared }
   }
 }
 

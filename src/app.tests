@@ -163,7 +163,7 @@ fn App.go_to_cell(edit self, screen: Screen, ago: Int, row: Size, figure: Figure
   for action in [Action.show(screen), :reset_day, :select(row)] { @act(action) }
   while @date() > days_ago(ago) { @act(:previous_day) }
   while @date() < days_ago(ago) { @act(:next_day) }
-  while @figure != figure {
+  while screen == :days and @figure != figure {
     @act(if Int(@figure) < Int(figure) { :next_figure } else { :previous_figure })
   }
 }
