@@ -33,3 +33,12 @@ test "the similar days are named" {
   expect kind_of_days(kind, friday, Marks { is_rainy: true }) == "rainy working days"
   expect kind_of_days(kind, days_ago(5), Marks {}) == "dry weekends and holidays"
 }
+
+test "a batch that's held back by the limit on portions isn't called unprofitable" {
+  var book = two_dishes()
+  book.capacity = 9999
+  book.dishes[0].recipe.batch = 500
+  record_saturdays(edit book.dishes[0], [(9500, 9500); 5])
+  expect advice_for(book, 0)
+    == "Always sold out: demand reached at least 9500. Another batch would pass the limit of 9999."
+}
