@@ -1,4 +1,5 @@
-import ./book { Book }
+import ./book { BatchSize, Book, Portions, Price, Recipe }
+import ./demand { certain }
 import ./fixtures { days_ago, five_saturdays, friday, record_saturdays, saturday, two_dishes }
 
 fn advice_for(book: Book, dish: Size) -> Text { advice(plan.make(book, saturday).lines[dish]) }
@@ -41,4 +42,25 @@ test "a batch that's held back by the limit on portions isn't called unprofitabl
   record_saturdays(edit book.dishes[0], [(9500, 9500); 5])
   expect advice_for(book, 0)
     == "Always sold out: demand reached at least 9500. Another batch would pass the limit of 9999."
+}
+
+test "a batch is only called unprofitable if it is" (
+  days: [(Portions, Portions); 5],
+  batch: BatchSize,
+  cost: Price,
+  price: Price,
+  capacity: Portions,
+) {
+  var book = two_dishes()
+  book.capacity = capacity
+  book.dishes[0].recipe = Recipe { name: "Laksa", cost, price, batch }
+  record_saturdays(edit book.dishes[0], days.map(((a, b)) => (max(a, b), b)))
+  line = plan.make(book, saturday).lines[0]
+  known = line.demand else return
+
+  if advice(line).contains("isn't likely to earn") or advice(line).contains("Not even one") {
+    sales = known.expected_sales(line.suggested() + batch).high
+      - known.expected_sales(line.suggested()).high
+    expect sales * price.units <= batch * certain * cost.units
+  }
 }
