@@ -1,6 +1,6 @@
 // Says in words where a dish's suggestion comes from, and how far to trust it.
 import time { Date }
-import ./book { Marks }
+import ./book { Marks, max_portions }
 import ./history { History, min_days }
 import ./plan { Line }
 import ./wording
@@ -44,6 +44,8 @@ pub fn advice(line: Line) -> Text {
     sentences.push("With more capacity, it would be {line.ideal_batches * line.recipe.batch}.")
   } else if line.is_trial() {
     sentences.push("Try {line.suggested()} to find out more.")
+  } else if line.suggested() + line.recipe.batch > max_portions {
+    sentences.push("Another batch would pass the limit of {max_portions}.")
   } else {
     sentences.push("A batch past {line.suggested()} isn't likely to earn more than it costs.")
   }
