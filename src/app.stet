@@ -310,7 +310,22 @@ fn App.erase(edit self) {
   @change((edit book) => book.dishes[row].erase(date, figure))
 }
 
+// Each dish is still in its place, with its entries and its typed quantities.
+spec fn keeps_every_figure(before: Book, after: Book) -> Bool {
+  after.dishes.size >= before.dishes.size and every at, dish in before.dishes {
+    after.dishes[at].entries == dish.entries and after.dishes[at].wanted == dish.wanted
+  }
+}
+
 fn App.confirm(edit self) {
+  // **No figure is lost** to a dialog, but for those of the dish that she agreed to remove.
+  claim @book.marks == old @book.marks
+  claim if old @dialog is some(:removal) {
+    @book.dishes == (old @book.dishes)[..old @row] + (old @book.dishes)[old @row + 1..]
+  } else {
+    keeps_every_figure(old @book.value, @book.value)
+  }
+
   row = @row
   dialog = copy @dialog else return
   match dialog {

@@ -7,6 +7,8 @@ import ./prep_list { PrepList }
 // Creates the folder if it's missing. While the lock is held, no other copy of the program can open
 // the folder, and so overwrite what this one saves.
 pub fn open(folder: Path) -> io.Lock {
+  claim if succeeds { io.lock(shared: false) returned _ }
+
   io.make_folders(folder)
   io.lock("{folder}/", 0s)
 }
