@@ -128,6 +128,13 @@ pub fn App.act(edit self, action: Action) {
   // **No figure is lost:** but for undo and the dialogs, an action changes only the selected ones.
   claim if action is not :undo | :confirm { keeps_other_figures(old self, @book.value) }
 
+  // A closed day stays closed: but for undo, only a mark's key changes one, on the screen's date.
+  claim every date: Date {
+    action is :undo
+      or (action is :toggle(_) and date == if @screen == :plan { @plan_day } else { @day })
+      or @book.marks.get(date) == (old @book.marks).get(date)
+  }
+
   // What she types goes where she left the cursor: a screen's place only moves while it's shown.
   claim if @screen != :days { @day == old @day and @figure == old @figure }
   claim if @screen != :plan { @plan_day == old @plan_day }

@@ -99,9 +99,16 @@ pub fn Book.put_recipe(edit self, index: Size?, take recipe: Recipe) {
 
 pub fn Book.marks_on(self, date: Date) -> Marks { @marks.get(date) else Marks {} }
 
+spec fn differ_in_just(before: Marks, after: Marks, mark: Mark) -> Bool {
+  (after.is_rainy != before.is_rainy) == (mark == :rain)
+    and (after.is_holiday != before.is_holiday) == (mark == :holiday)
+    and (after.is_closed != before.is_closed) == (mark == :closed)
+}
+
 // Closing a day keeps its entries, so that opening it again brings them back.
 pub fn Book.toggle(edit self, date: Date, mark: Mark) {
   claim identical(self, Book { ..old self, marks: @marks })
+  claim differ_in_just((old self).marks_on(date), @marks_on(date), mark)
   claim every other: Date {
     other == date or @marks.get(other) == (old @marks).get(other)
   }
@@ -122,7 +129,20 @@ spec fn keeps_the_rest(before: Entry, after: Entry, figure: Figure) -> Bool {
     and (figure == :price or after.price == before.price)
 }
 
+spec fn holds(entry: Entry, figure: Figure, text: Str) -> Bool {
+  match figure {
+    :prepared => parse_portions(text) returns typed and entry.prepared == typed
+    :sold => parse_portions(text) returns typed and entry.sold == some(typed)
+    :cost => parse_price(text) returns typed and entry.cost == typed
+    :price => parse_price(text) returns typed and entry.price == typed
+  }
+}
+
 pub fn Dish.enter(edit self, date: Date, figure: Figure, text: Str) {
+  claim if succeeds {
+    @entries.get(date) is some(after) and holds(after, figure, text)
+  }
+
   claim if fails { identical(self, old self) }
   claim identical(self, Dish { ..old self, entries: @entries })
   claim every other: Date {
