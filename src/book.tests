@@ -96,6 +96,27 @@ test "each mark is turned on and off by itself" {
   expect book.marks_on(monday) == Marks { is_rainy: true, is_closed: true }
 }
 
+test "a sample of sheet.json is read" {
+  saved = """
+    \{
+      "capacity": 250,
+      "dishes": [
+        \{
+          "recipe": \{"name": "Laksa", "cost": 2.00, "price": 4.50, "batch": 10},
+          "entries": \{"2027-01-04": \{"prepared": 50, "sold": 42, "cost": 2.00, "price": 4.50}},
+          "wanted": \{"2027-01-04": 45}
+        }
+      ],
+      "marks": \{"2027-01-04": \{"is_rainy": true, "is_holiday": false, "is_closed": false}}
+    }
+    """
+
+  var book = Book { capacity: 250, dishes: [laksa("50", "42")] }
+  book.dishes[0].wanted[monday] = 45
+  book.toggle(monday, :rain)
+  expect json.decode_saved<Book>(saved) == book
+}
+
 test "a book is the same after it's saved and read back" (book: Book) {
   expect json.decode_saved<Book>(json.pretty(json.encode(book))) == book
 }
