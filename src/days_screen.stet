@@ -72,8 +72,8 @@ fn totals(app: App) {
   for dish in app.book.dishes {
     entry = dish.entries.get(app.day) else continue
     leftovers += entry.leftovers() else continue
-    takings += entry.takings() else continue
-    profit += entry.profit() else continue
+    takings += entry.takings() else panic("its sales were entered")
+    profit += entry.profit() else panic("its sales were entered")
   }
 
   ui.label(
