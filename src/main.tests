@@ -280,6 +280,30 @@ test "t goes to the new day as soon as the computer wakes" with scenarios {
   })
 }
 
+// The simulated clock starts on 1 March, and this puts it back to Friday 8 January 2027.
+fn start_on_friday() -> HostProcess {
+  move_clock(24h * -52)
+  program = start()
+  press(program, "300\rnLaksa\r2\r5\r10\rd", "Friday 8 Jan 2027, today")
+  program
+}
+
+fn saved_figures() -> List<Text> {
+  saved_book().dishes[0].entries
+    .map((date, entry) => "{date}: {entry.sold else 0} of {entry.prepared}")
+}
+
+test "the morning's figures don't replace yesterday's" with scenarios {
+  scenarios.run(main, autostart: false, () => {
+    program = start_on_friday()
+    press(program, "60\r52\r", "52 of 60")
+    _ = tasks.sleep(15h + 1m)
+    program.type_text("80\rq")
+    expect program.wait_for_exit(10s) == 0
+    expect saved_figures() == ["2027-01-08: 52 of 60"]
+  })
+}
+
 type Hours = Int where -72 <= it <= 72
 type Seconds = Int where 0 <= it <= 90
 
