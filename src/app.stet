@@ -65,7 +65,9 @@ pub type App {
   // How many times the book has changed.
   pub readonly revision: Size = 0,
   earlier: List<Version> = [],
-  pub today: Date,
+  pub readonly today: Date,
+  // The date has changed, and she hasn't said yet whether Days and Plan should follow it.
+  is_new_day: Bool = false,
   pub readonly screen: Screen,
   // The day whose figures are being entered.
   pub readonly day: Date,
@@ -102,6 +104,16 @@ pub fn App.new(take book: Book, today: Date) -> App {
 
 fn day_after(date: Date) -> Date { date.plus_days(1) else panic("it's the year 9999") }
 
+pub fn App.set_today(edit self, today: Date) {
+  claim identical(self, App {
+    ..old self,
+    today,
+    is_new_day: old @is_new_day or today != old @today,
+  })
+
+  if today != @today { (@today, @is_new_day) = (today, true) }
+}
+
 // The day that the screen is about.
 pub fn App.date(self) -> Date {
   if @screen == :plan { @plan_day } else { @day }
@@ -124,7 +136,20 @@ spec fn keeps_other_figures(before: App, after: Book) -> Bool {
     }
 }
 
+// She's in the middle of a cell or a dialog.
+spec fn has_begun(app: App) -> Bool { not app.typed.is_empty() or app.dialog is not none }
+
 pub fn App.act(edit self, action: Action) {
+  // **Once the date has changed, nothing that she begins reaches any day** until she has answered.
+  claim if old @is_new_day and not has_begun(old self) {
+    identical(@book.value, old @book.value)
+      and @list_to_save == old @list_to_save
+      and not has_begun(self)
+  }
+
+  // She may finish what she had begun, but the key that leaves it marks no day.
+  claim if old @is_new_day { @book.marks == old @book.marks }
+
   // **No figure is lost:** but for undo and the dialogs, an action changes only the selected ones.
   claim if action is not :undo | :confirm { keeps_other_figures(old self, @book.value) }
 

@@ -74,7 +74,7 @@ fn today_in(local: Zone) -> Date { local.to_local(Clock.now()).date }
 // The sheet may be left open overnight. Timers stand still while the computer sleeps, so the date
 // is read before every key, and the timer only redraws an idle screen.
 fn follow_calendar(edit state: State) {
-  state.app.today = today_in(state.zone)
+  state.app.set_today(today_in(state.zone))
   _ = ui.every("calendar", calendar_interval)
 }
 
