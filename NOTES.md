@@ -8,7 +8,6 @@
 - **Should a dish that always sold out get a recommendation?** The sheet says that it always sold out, and suggests the next whole batch up as a trial, since she can't learn the demand in any other way.
 - **May a trial take capacity from sure sales?** It may, since it's valued as if the days that sold out at the top would have sold all of it. With room for 100, a trial batch of 100 for a dish that sold out at 5 can displace 100 portions that always sold. Trials could get only the room that's left over.
 - **Should what she types move the other dishes' suggestions?** Only for a dish with too little history, whose quantity is set aside before the capacity is shared. If she types 0 for any other dish, its room isn't offered to the rest.
-- **Should Days and Plan move on at midnight?** They keep their dates, so that she can finish a late night's figures, and the heading changes to "yesterday" or "today". In the morning she has to press t, or she types over yesterday's figures.
 
 ## Rules that must always hold
 1. A sold-out day means that demand was at least that high. It's never taken for the whole demand.
@@ -17,6 +16,7 @@
 4. When history is too thin or always sold out, the sheet says so.
 5. No day sells more than was prepared.
 6. A figure that I've entered is never lost without my being told.
+7. After the date changes, nothing that I begin to type reaches any day until I've answered the question.
 
 ## Other rules
 - Portions go up to 9,999, and a cost or a price up to $999.99. Two dishes can't have the same name.
@@ -26,6 +26,8 @@
 - If a prep list's save fails, the screen says so, and any earlier list for that day stays until she saves again. At the end, each day whose latest list wasn't saved is named.
 - If anything is unsaved at the end, the exit code is 1, unless a signal stopped the program.
 - "Today" is by the computer's time zone. Figures can't be entered for a day that hasn't come, or on a closed day. Closing a day hides its figures, and opening it again brings them back.
+- The question about a new date comes at the next key or within a minute, even if the clock was set back. Neither answer moves the cursor or changes the screen. An Escape that's pressed before the question is drawn only brings it up.
+- If the date changes while she's in a cell, the key that leaves it enters the figure, and may move the cursor or save the list. It doesn't also toggle a mark or step by a batch.
 - A day's entry takes the menu's cost and price when it's first made, and keeps them unless she types others. Erasing a cost or a price puts the menu's back, and erasing the portions prepared erases the entry.
 - Moving on from a cell, or pressing q, enters what was typed there. If that's refused, she stays in the cell. Escape, Ctrl-C and closing the terminal drop it.
 - Only days before the one being planned count. A day counts for a dish only if some was prepared and the sales were entered. An open day that sold none of what was prepared is real zero demand.

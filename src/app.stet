@@ -49,6 +49,8 @@ pub type Action =
   | undo
   | confirm
   | cancel
+  | follow_date
+  | keep_dates
 
 // The longest figure is a price such as 999.99.
 const max_typed_size = 6
@@ -114,6 +116,9 @@ pub fn App.set_today(edit self, today: Date) {
   if today != @today { (@today, @is_new_day) = (today, true) }
 }
 
+// The question about a new date waits until she has left her cell or dialog.
+pub fn App.is_asking(self) -> Bool { @is_new_day and @typed.is_empty() and @dialog is none }
+
 // The day that the screen is about.
 pub fn App.date(self) -> Date {
   if @screen == :plan { @plan_day } else { @day }
@@ -150,6 +155,17 @@ pub fn App.act(edit self, action: Action) {
   // She may finish what she had begun, but the key that leaves it marks no day.
   claim if old @is_new_day { @book.marks == old @book.marks }
 
+  // The question stays until she answers it, and then it's gone. Only one answer moves the dates.
+  claim @is_new_day
+    == (old @is_new_day and (has_begun(old self) or action is not :follow_date | :keep_dates))
+  claim if old @is_new_day and not has_begun(old self) {
+    if action is :follow_date {
+      @day == @today and @today.plus_days(1) == some(@plan_day)
+    } else {
+      @day == old @day and @plan_day == old @plan_day
+    }
+  }
+
   // **No figure is lost:** but for undo and the dialogs, an action changes only the selected ones.
   claim if action is not :undo | :confirm { keeps_other_figures(old self, @book.value) }
 
@@ -160,9 +176,12 @@ pub fn App.act(edit self, action: Action) {
       or @book.marks.get(date) == (old @book.marks).get(date)
   }
 
-  // What she types goes where she left the cursor: a screen's place only moves while it's shown.
-  claim if @screen != :days { @day == old @day and @figure == old @figure }
-  claim if @screen != :plan { @plan_day == old @plan_day }
+  // What she types goes where she left the cursor: a screen's place only moves while it's shown,
+  // unless she has it follow a new date.
+  claim if @screen != :days { @figure == old @figure }
+  claim if not (old @is_new_day and action is :follow_date) {
+    (@screen == :days or @day == old @day) and (@screen == :plan or @plan_day == old @plan_day)
+  }
 
   @warning.clear()
   @notice.clear()
@@ -184,11 +203,16 @@ fn App.current_plan(self) -> Plan {
 }
 
 fn App.apply(edit self, action: Action) {
+  if @is_asking() { return @answer(action) }
+
   // A dialog is about the book as it was when it opened, so nothing else may change that meanwhile.
   if @dialog is not none and action is not :confirm | :cancel { return }
 
   // As in a spreadsheet, leaving a cell enters what was typed there, unless that's refused.
   if action is not :type_char(_) | :backspace | :erase | :undo | :cancel { @finish_typing() }
+
+  // If that has brought up the question about a new date, the key mustn't make a second change.
+  if @is_asking() and action is :toggle(_) | :add_batches(_) { return }
 
   has_dish = not @book.dishes.is_empty()
   match action {
@@ -214,7 +238,14 @@ fn App.apply(edit self, action: Action) {
     :undo => @undo()
     :confirm => @confirm()
     :cancel => (@dialog, @typed) = (none, "")
+    :follow_date | :keep_dates => {}
   }
+}
+
+// Only the two answers do anything while she's being asked about a new date.
+fn App.answer(edit self, action: Action) {
+  if action is :follow_date { (@day, @plan_day) = (@today, day_after(@today)) }
+  if action is :follow_date | :keep_dates { @is_new_day = false }
 }
 
 // Every change to the book comes through here. One that's refused changes nothing.

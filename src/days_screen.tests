@@ -59,6 +59,8 @@ test "she can go back to any day, but not past today" {
 test "if the clock is set back, a day that's now to come takes no figures, and she can leave it" {
   var driver = Driver.new(two_dishes())
   driver.app.set_today(days_ago(2))
+  expect driver.press("").contains("It's now Wednesday 6 January.")
+  _ = driver.press(escape)
   expect driver.press("60\r").contains("hasn't come yet") and driver.app.book.value == two_dishes()
   _ = driver.press(escape)
   expect driver.press("[[").contains("Wednesday 6 Jan 2027, today")

@@ -29,6 +29,9 @@ const time_to_stop = 5s
 const retry_interval = 3s
 const calendar_interval = 1m
 
+// Escape causes a redraw at once, but arrives up to this much later, in case it begins an arrow.
+const escape_delay = 200ms
+
 // The sheet is only saved once the folder has been locked, and what was there has been read.
 claim before storage.save(_, _) { storage.open returned _ and storage.load returned _ }
 claim never uses files except [files.read, storage.open, storage.save, storage.save_list]
@@ -38,6 +41,8 @@ type Failure { message: LogLine }
 type State {
   app: App,
   zone: Zone,
+  // A key that's still on its way may be what revealed the new date.
+  is_date_unseen: Bool = false,
   // The last revision that a save was tried for.
   tried_revision: Size = 0,
   // The days whose latest prep list couldn't be saved.
@@ -74,8 +79,18 @@ fn today_in(local: Zone) -> Date { local.to_local(Clock.now()).date }
 // The sheet may be left open overnight. Timers stand still while the computer sleeps, so the date
 // is read before every key, and the timer only redraws an idle screen.
 fn follow_calendar(edit state: State) {
-  state.app.set_today(today_in(state.zone))
-  _ = ui.every("calendar", calendar_interval)
+  is_idle = ui.every("calendar", calendar_interval)
+  today = today_in(state.zone)
+  if today != state.app.today and not is_idle { state.is_date_unseen = true }
+  state.app.set_today(today)
+
+  // An Escape that's pressed while the old date is on the screen only brings up the question. If it
+  // were taken for her answer, she'd type over yesterday's figures without having been asked.
+  if state.is_date_unseen and ui.after("date seen", escape_delay) { state.is_date_unseen = false }
+  ui.intercept_keys(event => {
+    was_unseen = replace(edit state.is_date_unseen, false)
+    was_unseen and state.app.is_asking() and event is :key(:escape, _)
+  })
 }
 
 // Takes over the terminal, runs the view until it ends, and then puts the terminal back.

@@ -255,7 +255,10 @@ test "the day changes at her own midnight" with scenarios {
     _ = tasks.sleep(6h + 50m)
     press(program, "]", "hasn't come yet")
     _ = tasks.sleep(15m)
-    press(program, "]", "Tuesday 2 Mar 2027, today")
+    press(program, "", "It's now Tuesday 2 March.")
+
+    // Without the space, the two keys would begin a terminal's reply.
+    press(program, "\x1b ]", "Tuesday 2 Mar 2027, today")
   })
 }
 
@@ -265,7 +268,7 @@ test "a sheet that's left open overnight moves on to the new day" with scenarios
     press(program, "250\rnLaksa\r2\r4.5\r10\rd", ", today")
     _ = tasks.sleep(24h + 1m)
     press(program, "", ", yesterday")
-    press(program, "]", ", today")
+    press(program, "\x1b ]", ", today")
   })
 }
 
@@ -304,6 +307,41 @@ test "the morning's figures don't replace yesterday's" with scenarios {
   })
 }
 
+test "after midnight she's asked, and t starts the new day" with scenarios {
+  scenarios.run(main, autostart: false, () => {
+    program = start_on_friday()
+    press(program, "60\r52\r", "52 of 60")
+    friday = saved_book()
+    _ = tasks.sleep(15h + 1m)
+    press(program, "", "It's now Saturday 9 January.")
+    program.type_text("80\rcu")
+    _ = tasks.sleep(1s)
+    expect saved_book() == friday and screen(program).contains("It's now")
+
+    press(program, "t80\r", " of 80")
+    expect saved_figures() == ["2027-01-08: 52 of 60", "2027-01-09: 0 of 80"]
+    press(program, "p", "Sunday 10 Jan 2027, tomorrow")
+  })
+}
+
+test "an Escape that wakes the computer doesn't answer a question that she hasn't seen"
+    with scenarios {
+  scenarios.run(main, autostart: false, () => {
+    program = start_on_friday()
+    press(program, "60\r52\r", "52 of 60")
+    move_clock(24h)
+    press(program, "\x1b", "It's now Saturday 9 January.")
+    program.type_text("\x1b")
+    expect becomes_true(1s, () => not screen(program).contains("It's now"))
+
+    // She isn't asked again until the next midnight.
+    _ = tasks.sleep(14h)
+    press(program, "70\r", "52 of 70")
+    _ = tasks.sleep(1h + 1m)
+    press(program, "", "It's now Sunday 10 January.")
+  })
+}
+
 type Hours = Int where -72 <= it <= 72
 type Seconds = Int where 0 <= it <= 90
 
@@ -316,7 +354,7 @@ test "however the clock moves, each key goes by the date on which it's pressed" 
     for (hours, seconds) in moves {
       _ = tasks.sleep(1s * seconds)
       move_clock(1h * hours)
-      program.type_text("dt")
+      program.type_text("tdt")  // If the date has changed, the first t answers the question.
       expect becomes_true(1s, () => screen(program).contains("{long_date_in(0h)}, today"))
       program.type_text("pt")
       expect becomes_true(1s, () => screen(program).contains("{long_date_in(24h)}, tomorrow"))

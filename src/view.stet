@@ -6,6 +6,7 @@ import ./days_screen
 import ./menu_screen
 import ./plan_screen
 import ./widgets { alarm, bind, muted, strong }
+import ./wording
 
 // This runs again after every key or timer, so the state changes only inside a handler.
 pub fn show(edit app: App) {
@@ -32,6 +33,31 @@ pub fn show(edit app: App) {
   })
 
   menu_screen.show_dialog(edit app)
+  new_day_question(edit app)
+}
+
+fn new_day_question(edit app: App) {
+  // The keys aren't the dialog's own, since the first after the computer wakes comes before it.
+  ui.intercept_keys(event => {
+    if not app.is_asking() { return false }
+    match event {
+      :key(:char('t'), :plain) => app.act(:follow_date)
+      :key(:escape, :plain) => app.act(:keep_dates)
+      :key(:char('q'), :plain) => ui.quit()
+      else => return false
+    }
+
+    true
+  })
+
+  if not app.is_asking() { return }
+  ui.dialog("new day", "The date has changed", width: :fixed(62), () => {
+    ui.label("It's now {wording.spoken_date(app.today)}.", strong)
+    ui.label("")
+    ui.label("t    Move Days to today, and Plan to tomorrow")
+    ui.label("Esc  Leave them where they were")
+    ui.label("q    Quit")
+  })
 }
 
 // Each screen's key is the first letter of its name.

@@ -12,6 +12,10 @@ pub fn long_date(date: Date) -> Text {
   "{weekday_name(date)} {date.day} {month_name(date)} {date.year}"
 }
 
+pub fn spoken_date(date: Date) -> Text {
+  "{weekday_name(date)} {date.day} {time.month_names[date.month - 1]}"
+}
+
 pub fn short_date(date: Date) -> Text {
   "{weekday_name(date).first_bytes(3)} {"{date.day}".pad_start(2)} {month_name(date)}"
 }
