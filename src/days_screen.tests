@@ -112,3 +112,23 @@ test "undoing a change to the menu leaves Days on its date" {
   var driver = Driver.new(two_dishes())
   expect driver.line_after("[mc300\rdtud", "Jan 2027").starts_with("Friday 8 Jan 2027, today")
 }
+
+test "Tab does what Enter does" {
+  var driver = Driver.new(two_dishes())
+  expect driver.line_after("60\t52\r", "Laksa") == "Laksa 60 52 2.00 5.00 8 $260.00"
+}
+
+test "a price with a comma is refused" {
+  var driver = Driver.new(two_dishes())
+  screen = driver.press("60\r52{right}{right}4,50\r")
+  expect driver.app.book.dishes[0].entries[friday].price == 5
+  expect screen.contains("[4,50_]") and screen.contains("such as 4.50")
+  expect driver.line_after("{escape}$4.50\r", "Laksa") == "Laksa 60 52 2.00 4.50 8 $234.00"
+}
+
+test "portions with a space are refused" {
+  var driver = Driver.new(two_dishes())
+  screen = driver.press("6 0\r")
+  expect driver.app.book.value == two_dishes()
+  expect screen.contains("[6 0_]") and screen.contains("whole number")
+}

@@ -142,3 +142,10 @@ test "the panel names the planned day's weather, and not today's" {
   var driver = planning()
   expect driver.press("r").contains("Laksa on rainy weekends and holidays")
 }
+
+test "a quantity with a point is refused" {
+  var driver = planning()
+  screen = driver.press("4.5\r")
+  expect driver.app.book.value == five_saturdays()
+  expect screen.contains("[4.5_]") and screen.contains("whole number")
+}
