@@ -303,6 +303,12 @@ fn App.type_char(edit self, char: Char) {
 }
 
 fn App.finish_typing(edit self) {
+  // **A stray key never makes another figure:** a cell is only entered if it has none.
+  claim succeeds or (identical(@book.value, old @book.value) and @typed == old @typed)
+  claim if succeeds {
+    every byte in (old @typed).bytes { byte is '0'..='9' or (byte == '.' and @screen != :plan) }
+  }
+
   if @typed.is_empty() { return }
   if @screen == :plan {
     @set_wanted(parse_portions(@typed))

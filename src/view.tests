@@ -1,6 +1,6 @@
 import ./book { Book }
-import ./driver { Driver, delete, down, escape }
-import ./fixtures { days_ago, five_saturdays, friday, saturday }
+import ./driver { Driver, clear_field, delete, down, escape, right, up }
+import ./fixtures { days_ago, five_saturdays, friday, record, saturday, two_dishes }
 
 test "u undoes a change on any screen" {
   var driver = Driver.new(five_saturdays())
@@ -94,4 +94,86 @@ test "the question waits for a dialog" {
   is_confirmed = each(true, false)
   expect driver.press(if is_confirmed { "\r" } else { escape }).contains(question)
   expect driver.app.book.capacity == if is_confirmed { 250 } else { 200 }
+}
+
+// Each place that takes a figure, the keys that reach it, and the other printable keys that have a
+// use there.
+table Place | keys: Str          | useful: Str {
+  prepared  | ""                 | ".[]trhcudpmq"
+  sold      | "\r"               | ".[]trhcudpmq"
+  cost      | "\r{right}"        | ".[]trhcudpmq"
+  price     | "\r{right}{right}" | ".[]trhcudpmq"
+  quantity  | "p"                | "+=-s[]trhcudpmq"
+}
+
+// There's one dish, so the arrows have no other row to go to.
+fn at_cell(place: Place) -> Driver {
+  var book = two_dishes()
+  _ = book.dishes.pop()
+  record(edit book.dishes[0], friday, 9999, 0)
+  var driver = Driver.new(book)
+  _ = driver.press(place.keys)
+  driver
+}
+
+fn is_stray(char: Char, place: Place) -> Bool {
+  not char.is_digit() and not char.is_unsafe_to_print() and not place.useful.contains("{char}")
+}
+
+fn expect_refused(place: Place, before: Str, stray: Char, after: Str) {
+  var driver = at_cell(place)
+  expect driver.press("{before}{stray}").contains("[{before}{stray}_]")
+  _ = driver.press("{after}\r")
+  expect driver.app.revision == 0 and not driver.app.warning.is_empty()
+}
+
+test "every stray key on the keyboard shows in the cell, and the figure is refused" {
+  place = each(Place.all)
+  for code in 32..127 {
+    stray = Char(u8(code))
+    if not is_stray(stray, place) { continue }
+    for after in ["", "1"] { expect_refused(place, "4", stray, after) }
+  }
+}
+
+type Width = Int where 1 <= it <= 6
+
+test "wherever a stray key comes in a figure, even in a full cell, that's refused" (
+  place: Place,
+  number: u8,
+  width: Width,
+  stray: Char,
+  after: u8?,
+) {
+  if not is_stray(stray, place) { return }
+  expect_refused(place, Int(number).zero_pad(width), stray, after.map(digits => "{digits}") else "")
+}
+
+const shift_tab = "\x1b[Z"
+const home = "\x1b[H"
+const page_down = "\x1b[6~"
+const f5 = "\x1b[15~"
+const ctrl_a = "\x01"
+const pasted_zero = "\x1b[200~0\x1b[201~"
+const direction_mark = "\u{200f}"
+
+test "the digits around a key that does nothing don't run together" {
+  place = each(Place.all)
+  for key in [shift_tab, up, down, home, page_down, f5, ctrl_a, pasted_zero, direction_mark] {
+    var driver = at_cell(place)
+    _ = driver.press("6{key}5\r")
+    expect driver.app.revision == 0 and not driver.app.warning.is_empty()
+  }
+}
+
+test "a dialog refuses a figure with a stray key inside" {
+  // These are the keys before and after the figure: the capacity, a cost, a price and a batch.
+  (before, after) = each(("c", "\r"), ("\r\r", "\r\r\r"), ("\r\r\r", "\r\r"), ("\r\r\r\r", "\r"))
+  for code in 32..127 {
+    stray = Char(u8(code))
+    if stray.is_digit() or stray == '.' { continue }
+    var driver = Driver.new(two_dishes())
+    _ = driver.press("m{before}{clear_field}4{stray}1{after}")
+    expect driver.app.revision == 0 and not driver.app.warning.is_empty()
+  }
 }
