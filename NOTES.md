@@ -17,10 +17,12 @@
 5. No day sells more than was prepared.
 6. A figure that I've entered is never lost without my being told.
 7. After the date changes, nothing that I begin to type reaches any day until I've answered the question.
+8. A stray key inside a figure never turns it into another figure.
 
 ## Other rules
 - Portions go up to 9,999, and a cost or a price up to $999.99. Two dishes can't have the same name.
-- A cell takes up to six characters, which are digits, or a point on Days. Other keys with no use are ignored, so 4,50 is taken as 450. A dish's name is shortened to make room for the figures beside it.
+- A cell takes up to six characters, and then one more if it's a stray key. Only a digit, or a point on Days, begins one. A dish's name is shortened to make room for the figures beside it.
+- A key that can't be printed and does nothing, such as Shift-Tab or Down on the last dish, shows as ? if she types on after it, so that figure is refused too. A cost or a price can't have an exponent, as in 4e1.
 - Only one copy of the program can have a folder open. A sheet.json that can't be read is left alone, and the program doesn't start. It's only read at the start, so the next save replaces any change made to it from outside.
 - If the sheet's save fails, the screen says NOT SAVED and the save is tried again every few seconds. If it still fails at the end, the sheet is printed.
 - If a prep list's save fails, the screen says so, and any earlier list for that day stays until she saves again. At the end, each day whose latest list wasn't saved is named.

@@ -18,10 +18,11 @@ pub data DishForm {
 
 pub type Dialog = dish(DishForm) | capacity(Text) | removal
 
-pub table Screen | title: Str {
-  days           | "Days"
-  plan           | "Plan"
-  menu           | "Menu"
+// In a cell, anything but the screen's `figure_chars` is a stray key.
+pub table Screen | title: Str | figure_chars: Str {
+  days           | "Days"     | "0123456789."
+  plan           | "Plan"     | "0123456789"
+  menu           | "Menu"     | ""
 }
 
 pub type Step = Int where -1 <= it <= 1
@@ -81,6 +82,8 @@ pub type App {
   pub readonly figure: Figure = :prepared,
   // What's been typed in the selected cell, and isn't in the book yet.
   pub readonly typed: Text = "",
+  // Since her last character, she has pressed a key that the cell can't show.
+  pub is_interrupted: Bool = false,
   pub dialog: Dialog? = none,
   // A list that she has asked to save. The caller takes it, and reports how that went.
   pub list_to_save: PrepList? = none,
@@ -195,7 +198,7 @@ fn App.plan_inputs(self) -> (Screen, Size, Date, Text) { (@screen, @revision, @p
 
 // A quantity counts as she types it, before it's in the book.
 fn App.current_plan(self) -> Plan {
-  if @typed.is_empty() { return plan.make(@book.value, @plan_day) }
+  if @typed.is_empty() or @has_stray_key() { return plan.make(@book.value, @plan_day) }
   portions = parse_portions(@typed) catch _ { return plan.make(@book.value, @plan_day) }
   var draft = copy @book.value
   draft.dishes[@row].wanted[@plan_day] = portions
@@ -225,7 +228,10 @@ fn App.apply(edit self, action: Action) {
     :reset_day => @set_date(if @screen == :plan { day_after(@today) } else { @today })
     :toggle(mark) => @toggle(mark)
     :type_char(char) => if has_dish { @type_char(char) }
-    :backspace => _ = @typed.pop()
+    :backspace => {
+      _ = @typed.pop()
+      @is_interrupted = false
+    }
     :finish_typing => {}
     :enter => if has_dish { @advance() }
     :erase => if has_dish { @erase() }
@@ -299,8 +305,18 @@ fn App.require_open(self) {
 
 fn App.type_char(edit self, char: Char) {
   @require_open()
-  if @typed.size < max_typed_size { @typed.push_char(char) }
+  if @is_interrupted and not @typed.is_empty() { @append('?') }
+  @is_interrupted = false
+  @append(char)
 }
+
+// Even a full cell takes a stray key, so that its figure is refused.
+fn App.append(edit self, char: Char) {
+  room = max_typed_size + if @screen.figure_chars.contains("{char}") { 0 } else { 1 }
+  if @typed.char_count() < room { @typed.push_char(char) }
+}
+
+fn App.has_stray_key(self) -> Bool { @typed.bytes.any(byte => not @screen.figure_chars.has(byte)) }
 
 fn App.finish_typing(edit self) {
   // **A stray key never makes another figure:** a cell is only entered if it has none.
@@ -310,6 +326,11 @@ fn App.finish_typing(edit self) {
   }
 
   if @typed.is_empty() { return }
+  if @has_stray_key() {
+    is_money = @screen == :days and @figure is :cost | :price
+    fail if is_money { Refusal.bad_price } else { Refusal.bad_portions }
+  }
+
   if @screen == :plan {
     @set_wanted(parse_portions(@typed))
   } else {

@@ -67,6 +67,8 @@ pub fn parse_batch(text: Str) -> BatchSize {
 }
 
 pub fn parse_price(text: Str) -> Price {
+  // Decimal's reader would take the e of 4e1 for an exponent.
+  if text.lower_ascii().has('e') { fail Refusal.bad_price }
   amount = Dollars.read(text.trim().trim_prefix("$")) else fail Refusal.bad_price
   Price.of(amount) else fail Refusal.bad_price
 }

@@ -12,7 +12,7 @@ test "portions are whole numbers of up to four digits" {
 test "a price is dollars and cents, and is never rounded" {
   expect parse_price(each("4.5", "4.50", "$4.50")) == 4.50
   expect parse_price(each(".8", "0.80")) == 0.80
-  expect parse_price(each("", ".", "-1", "4.505", "1000", "4.5.0")) fails :bad_price
+  expect parse_price(each("", ".", "-1", "4.505", "1000", "4.5.0", "4e1", "4E1")) fails :bad_price
 }
 
 test "a name can't be blank" {

@@ -8,12 +8,13 @@ import ./widgets {
 }
 import ./wording { money }
 
+// A column that she types in is as wide as its title, and grows to show all that's in a cell.
 const columns = [
   ui.TableColumn { title: "Dish" },
-  ui.TableColumn { title: "Prepared ", width: :fixed(9), align: :right },
-  ui.TableColumn { title: "Sold ", width: :fixed(7), align: :right },
-  ui.TableColumn { title: "Cost ", width: :fixed(9), align: :right },
-  ui.TableColumn { title: "Price ", width: :fixed(9), align: :right },
+  ui.TableColumn { title: "Prepared ", width: :fit, align: :right },
+  ui.TableColumn { title: "  Sold ", width: :fit, align: :right },
+  ui.TableColumn { title: "    Cost ", width: :fit, align: :right },
+  ui.TableColumn { title: "   Price ", width: :fit, align: :right },
   ui.TableColumn { title: "Left", width: :fixed(8), align: :right },
   ui.TableColumn { title: "Takings", width: :fit, align: :right },
 ]
@@ -25,7 +26,7 @@ pub const help = [
 
 pub fn show(edit app: App) {
   date_bar(edit app)
-  typing_keys(edit app, "0123456789.")
+  typing_keys(edit app)
   bind(edit app, :left, :previous_figure)
   bind(edit app, :right, :next_figure)
 

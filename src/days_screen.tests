@@ -1,4 +1,4 @@
-import ./driver { Driver, delete, down, escape, left, right }
+import ./driver { Driver, delete, down, escape, left, right, up }
 import ./fixtures { days_ago, friday, record, two_dishes }
 
 test "a day is entered with digits and Enter alone" {
@@ -131,4 +131,17 @@ test "portions with a space are refused" {
   screen = driver.press("6 0\r")
   expect driver.app.book.value == two_dishes()
   expect screen.contains("[6 0_]") and screen.contains("whole number")
+}
+
+test "a stray key is ignored before she has begun, and can be rubbed out after" {
+  var driver = Driver.new(two_dishes())
+  expect driver.line_after("x, 6é\x7f0\r", "Laksa") == "Laksa 60 [-] 2.00 5.00"
+  expect driver.press("u,").contains("Undone.")
+}
+
+test "an arrow with nowhere to go only matters inside a figure" {
+  var driver = Driver.new(two_dishes())
+  expect driver.line_after("60{up}\r52\r", "Laksa") == "Laksa 60 52 2.00 5.00 8 $260.00"
+  expect driver.press("50{down}45").contains("[50?45_]")
+  expect driver.line_after("\x7f\x7f\x7f\x7f{down}\x7f45\r", "Otah") == "Otah 45 [-] 0.50 1.50"
 }

@@ -10,12 +10,13 @@ import ./widgets {
   typing_keys,
 }
 
-// A range can be too wide for any fixed column, so the dish's name gives way to it.
+// A range, or what she types, can be too wide for any fixed column, so the dish's name gives way to
+// it.
 const columns = [
   ui.TableColumn { title: "Dish" },
   ui.TableColumn { title: "History", width: :fixed(12) },
   ui.TableColumn { title: "Suggest", width: :fixed(8), align: :right },
-  ui.TableColumn { title: "Prepare ", width: :fixed(8), align: :right },
+  ui.TableColumn { title: "Prepare ", width: :fit, align: :right },
   ui.TableColumn { title: "Batches", width: :fixed(7), align: :right },
   ui.TableColumn { title: "Waste", width: :fit, align: :right },
   ui.TableColumn { title: "Takings", width: :fit, align: :right },
@@ -28,7 +29,7 @@ pub const help = [
 
 pub fn show(edit app: App) {
   date_bar(edit app)
-  typing_keys(edit app, "0123456789")
+  typing_keys(edit app)
   for char in "+=".chars { bind(edit app, :char(char), :add_batches(1)) }
   bind(edit app, :char('s'), :save_list)
   bind(edit app, :char('-'), :add_batches(-1))

@@ -149,3 +149,15 @@ test "a quantity with a point is refused" {
   expect driver.app.book.value == five_saturdays()
   expect screen.contains("[4.5_]") and screen.contains("whole number")
 }
+
+test "Tab enters a quantity, and goes on to the next dish" {
+  var driver = planning()
+  _ = driver.press("40\t25\t")
+  expect driver.app.book.dishes.map(dish => dish.wanted[saturday]) == [40, 25]
+}
+
+test "a quantity with a stray key gets no forecast of its own, and no list" {
+  var driver = planning()
+  expect driver.line_after("4 ", "Laksa") == "Laksa 5 days 60 [4 _] 6×10 6 $270"
+  expect driver.press("s").contains("whole number") and driver.app.list_to_save is none
+}

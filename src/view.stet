@@ -5,7 +5,7 @@ import ./app { App, Screen }
 import ./days_screen
 import ./menu_screen
 import ./plan_screen
-import ./widgets { alarm, bind, muted, strong }
+import ./widgets { alarm, bind, muted, stray_keys, strong }
 import ./wording
 
 // This runs again after every key or timer, so the state changes only inside a handler.
@@ -30,6 +30,8 @@ pub fn show(edit app: App) {
       app.act(:finish_typing)
       if app.typed.is_empty() { ui.quit() }
     }
+
+    stray_keys(edit app)
   })
 
   menu_screen.show_dialog(edit app)

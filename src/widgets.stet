@@ -1,6 +1,6 @@
 // The styles and small pieces that the screens share.
 import extra/term_ui as ui
-import extra/tui { Key, Style }
+import extra/tui { Event, Key, Style }
 import ./app { Action, App }
 import ./wording
 
@@ -58,12 +58,37 @@ pub fn input_cell(app: App, value: Str, is_selected: Bool, style: Style = plain)
   number_cell(if app.typed.is_empty() { "[{value}]" } else { "[{app.typed}_]" }, strong)
 }
 
-pub fn typing_keys(edit app: App, chars: Str) {
-  for char in chars.chars { bind(edit app, :char(char), :type_char(char)) }
+pub fn typing_keys(edit app: App) {
+  for char in app.screen.figure_chars.chars { bind(edit app, :char(char), :type_char(char)) }
   bind(edit app, :backspace, :backspace)
   bind(edit app, :escape, :cancel)
   bind(edit app, :enter, :enter)
+  bind(edit app, :tab, :enter)
   bind(edit app, :delete, :erase)
+}
+
+// Keeps the digits on either side of a key with no use from running together. Call it after the
+// keys that have one.
+pub fn stray_keys(edit app: App) {
+  ui.on_event(event => {
+    char = printable(event) else return false
+    if app.typed.is_empty() { return false }
+    app.act(:type_char(char))
+    true
+  })
+
+  // The table takes an arrow even if there's no row to move to, so this has to see it first.
+  ui.intercept_keys(event => {
+    if printable(event) is none and event is not :key(:backspace | :enter | :tab, :plain) {
+      app.is_interrupted = true
+    }
+
+    false
+  })
+}
+
+fn printable(event: Event) -> Char? {
+  if event is :key(:char(char), :plain) and not char.is_unsafe_to_print() { char } else { none }
 }
 
 // Shows the screen's date and its marks, and takes the keys that change them.
