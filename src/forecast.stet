@@ -67,8 +67,18 @@ pub fn of_line(line: Line) -> Forecast? {
   }
 }
 
-// Adds up the dishes that have a forecast.
-pub fn of_plan(day: Plan) -> Forecast {
+// Adds up the dishes that have a forecast. Returns none if something is to be prepared, and none of
+// it has one.
+pub fn of_plan(day: Plan) -> Forecast? {
+  // **No forecast isn't $0.**
+  claim (result is none)
+    == (any line in day.lines { line.portions() > 0 }
+      and every line in day.lines { line.portions() == 0 or line.demand is none })
+
+  if day.portions() > 0 and day.lines.all(line => line.portions() == 0 or line.demand is none) {
+    return none
+  }
+
   var total = Forecast {}
   for line in day.lines {
     each = of_line(line) else continue

@@ -1,13 +1,14 @@
 import ./book { Book, Portions, Recipe }
 import ./fixtures { five_saturdays, record_saturdays, saturday }
 
-fn summary(forecast: Forecast) -> Text {
+fn summary(found: Forecast?) -> Text {
+  forecast = found else return "none"
   "{forecast.waste.portions()} {forecast.waste_cost.dollars()} {forecast.takings.dollars()} {forecast.profit.dollars()}"
 }
 
 fn with_quantity(take book: Book, dish: Size, portions: Portions) -> Text {
   book.dishes[dish].wanted[saturday] = portions
-  summary(of_line(plan.make(book, saturday).lines[dish]) else return "none")
+  summary(of_line(plan.make(book, saturday).lines[dish]))
 }
 
 test "waste and takings are averages over the similar days" {

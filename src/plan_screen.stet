@@ -83,7 +83,7 @@ fn totals(day: Plan) {
     }
   })
 
-  total = forecast.of_plan(day)
+  total = forecast.of_plan(day) else return ui.text("Likely waste ?   Takings ?   Profit ?", strong)
   ui.text(
     "Likely waste {total.waste.portions()} ({total.waste_cost.dollars()})   "
       + "Takings {total.takings.dollars()}   Profit {total.profit.dollars()}",

@@ -1,4 +1,4 @@
-import ./book { Dish, Recipe }
+import ./book { Book, Dish, Recipe }
 import ./driver { Driver, delete, down, escape }
 import ./fixtures { days_ago, five_saturdays, friday, record_saturdays, saturday, two_dishes }
 
@@ -160,4 +160,21 @@ test "a quantity with a stray key gets no forecast of its own, and no list" {
   var driver = planning()
   expect driver.line_after("4 ", "Laksa") == "Laksa 5 days 60 [4 _] 6×10 6 $270"
   expect driver.press("s").contains("whole number") and driver.app.list_to_save is none
+}
+
+test "the total is unknown if nothing that's to be prepared has a forecast" {
+  var driver = Driver.new(Book { ..two_dishes(), capacity: 300 })
+  expect driver.line_after("p", "Likely") == "Likely waste 0 ($0) Takings $0 Profit $0"
+  expect driver.line_after("40\r", "Likely") == "Likely waste ? Takings ? Profit ?"
+  expect driver.line_after("", "portions") == "40 of 300 portions No forecast for 1 dish"
+}
+
+test "a dish with a forecast only makes the total known if some of it is to be prepared" {
+  var book = five_saturdays()
+  book.dishes[1].entries.clear()
+
+  var driver = Driver.new(book)
+  expect driver.line_after("p{down}50\r", "Likely")
+    == "Likely waste 6 ($12) Takings $270 Profit $150"
+  expect driver.line_after("0", "Likely") == "Likely waste ? Takings ? Profit ?"
 }
