@@ -32,6 +32,10 @@ pub fn advice(line: Line) -> Text {
     else return "History is too thin: {count} of the {min_days} similar days needed. Type your own quantity."
 
   var sentences = List<Text>()
+  if line.evidence == :often_sold_out {
+    sentences.push("{line.history.sellouts()} of {count} days sold out.")
+  }
+
   if line.evidence == :always_sold_out {
     sentences.push("Always sold out: demand reached at least {known.most_sold()}.")
   } else if known.is_open_ended() {

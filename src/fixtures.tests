@@ -31,6 +31,23 @@ pub fn five_saturdays() -> Book {
   book
 }
 
+// Each dish has these Saturdays. It costs $2, sells for $5 and comes in batches of 10.
+pub fn dishes_with(names: [Str], days: [(Portions, Portions)], capacity: Portions = 300) -> Book {
+  var book = Book { capacity }
+  for name in names {
+    var dish = Dish { recipe: Recipe { name: copy name, cost: 2, price: 5, batch: 10 } }
+    record_saturdays(edit dish, days)
+    book.dishes.push(dish)
+  }
+
+  book
+}
+
+// It sold out at 50 on 29 days, and sold 51 of 60 on one.
+pub fn nearly_all_sellouts() -> List<(Portions, Portions)> {
+  List.filled_by(30, week => if week == 29 { (60, 51) } else { (50, 50) })
+}
+
 pub fn record(edit dish: Dish, date: Date, prepared: Portions, sold: Portions?) {
   dish.entries[date] = Entry { prepared, sold, cost: dish.recipe.cost, price: dish.recipe.price }
 }

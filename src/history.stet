@@ -19,6 +19,8 @@ pub data PastDay { date: Date, observation: Observation }
 // The latest day is first.
 pub data History { likeness: Likeness, days: List<PastDay> }
 
+pub fn History.sellouts(self) -> Size { @days.count(day => day.observation.is_sold_out) }
+
 pub fn is_day_off(date: Date, marks: Marks) -> Bool { marks.is_holiday or date.weekday() >= 6 }
 
 fn are_alike(book: Book, a: Date, b: Date, likeness: Likeness) -> Bool {

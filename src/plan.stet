@@ -7,7 +7,7 @@ import ./capacity { Offer }
 import ./demand { Demand, certain }
 import ./history { History }
 
-pub type Evidence = too_thin | always_sold_out | enough
+pub type Evidence = too_thin | always_sold_out | often_sold_out | enough
 
 // One dish in the plan.
 pub data Line {
@@ -49,6 +49,10 @@ spec fn is_honest(line: Line) -> Bool {
     and (line.evidence == :always_sold_out)
       == (line.history.days.size >= 5
         and every day in line.history.days { day.observation.is_sold_out })
+    and (line.evidence == :often_sold_out)
+      == (line.history.days.size >= 5
+        and line.history.days.size < 2 * line.history.days.count(day => day.observation.is_sold_out)
+        and any day in line.history.days { not day.observation.is_sold_out })
 }
 
 spec fn is_estimated_from_history(line: Line) -> Bool {
@@ -189,7 +193,8 @@ fn study(book: Book, dish: Dish, date: Date) -> Line {
 
 fn judge(similar: History) -> Evidence {
   if similar.days.size < history.min_days { return :too_thin }
-  if similar.days.all(day => day.observation.is_sold_out) { :always_sold_out } else { :enough }
+  if similar.days.all(day => day.observation.is_sold_out) { return :always_sold_out }
+  if similar.sellouts() * 2 > similar.days.size { :often_sold_out } else { :enough }
 }
 
 // The offer has what each number of batches earns, and ends only where the next batch wouldn't pay,

@@ -1,5 +1,5 @@
 import ./book { BatchSize, Dollars, Price }
-import ./fixtures { days_ago, five_saturdays, record_saturdays, saturday, two_dishes }
+import ./fixtures { days_ago, dishes_with, five_saturdays, record_saturdays, saturday, two_dishes }
 
 fn suggestions(book: Book) -> List<Int> { make(book, saturday).lines.map(line => line.suggested()) }
 
@@ -124,4 +124,20 @@ test "she's never told to make less of a dish that always sold out, if it pays a
   book.dishes[0].recipe = Recipe { name: "Laksa", cost, price: 999.99, batch }
   record_saturdays(edit book.dishes[0], sellouts.map(sold => (Portions(sold), Portions(sold))))
   if cost < 999.99 { expect sellouts.all(sold => suggestions(book)[0] > sold) }
+}
+
+test "often is more than half of five or more days, but not all" {
+  for (sellouts, others, expected) in [
+    (3, 1, Evidence.too_thin),
+    (2, 3, :enough),
+    (3, 2, :often_sold_out),
+    (4, 1, :often_sold_out),
+    (5, 0, :always_sold_out),
+    (15, 15, :enough),
+    (16, 40, :often_sold_out),  // Only the latest 30 count.
+  ] {
+    days: List<(Portions, Portions)> =
+      List.filled_by(sellouts + others, week => (50, if week < sellouts { 50 } else { 45 }))
+    expect make(dishes_with(["Laksa"], days), saturday).lines[0].evidence == expected
+  }
 }

@@ -14,7 +14,7 @@ import ./widgets {
 // it.
 const columns = [
   ui.TableColumn { title: "Dish" },
-  ui.TableColumn { title: "History", width: :fixed(12) },
+  ui.TableColumn { title: "History     ", width: :fit },
   ui.TableColumn { title: "Suggest", width: :fixed(8), align: :right },
   ui.TableColumn { title: "Prepare ", width: :fit, align: :right },
   ui.TableColumn { title: "Batches", width: :fixed(7), align: :right },
@@ -52,6 +52,7 @@ fn cell(app: App, row: Size, column: Size) {
     1 => match line.evidence {
       :too_thin => ui.label("too thin", caution)
       :always_sold_out => ui.label("all sold out", caution)
+      :often_sold_out => ui.label("often sold out", caution)
       :enough => ui.label("{line.history.days.size} days")
     }
     2 => number_cell(suggestion(line))

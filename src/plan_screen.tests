@@ -1,6 +1,9 @@
 import ./book { Book, Dish, Recipe }
 import ./driver { Driver, delete, down, escape }
-import ./fixtures { days_ago, five_saturdays, friday, record_saturdays, saturday, two_dishes }
+import ./fixtures {
+  days_ago, dishes_with, five_saturdays, friday, nearly_all_sellouts, record_saturdays, saturday,
+  two_dishes,
+}
 
 fn planning() -> Driver {
   var driver = Driver.new(five_saturdays())
@@ -177,4 +180,16 @@ test "a dish with a forecast only makes the total known if some of it is to be p
   expect driver.line_after("p{down}50\r", "Likely")
     == "Likely waste 6 ($12) Takings $270 Profit $150"
   expect driver.line_after("0", "Likely") == "Likely waste ? Takings ? Profit ?"
+}
+
+test "a dish that often sold out is flagged, and its panel says how often" {
+  var driver = Driver.new(dishes_with(["Laksa"], nearly_all_sellouts()))
+  expect driver.line_after("p", "Laksa").starts_with("Laksa often sold out")
+  expect driver.press("").contains("29 of 30 days sold out.")
+}
+
+test "exactly half isn't often" {
+  var driver =
+    Driver.new(dishes_with(["Laksa"], [(50, 50), (50, 50), (50, 50), (60, 51), (50, 45), (50, 48)]))
+  expect driver.line_after("p", "Laksa") == "Laksa 6 days 50 [50] 5×10 1 $244"
 }
