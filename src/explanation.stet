@@ -26,16 +26,14 @@ pub fn past_sales(similar: History) -> Text {
     .join(" ")
 }
 
+const no_room = "There was no room to try more."
+
 pub fn advice(line: Line) -> Text {
   count = line.history.days.size
   known = line.demand
     else return "History is too thin: {count} of the {min_days} similar days needed. Type your own quantity."
 
   var sentences = List<Text>()
-  if line.evidence == :often_sold_out {
-    sentences.push("{line.history.sellouts()} of {count} days sold out.")
-  }
-
   if line.evidence == :always_sold_out {
     sentences.push("Always sold out: demand reached at least {known.most_sold()}.")
   } else if known.is_open_ended() {
@@ -44,15 +42,20 @@ pub fn advice(line: Line) -> Text {
 
   if line.ideal_batches == 0 {
     sentences.push("Not even one batch is likely to cover its cost.")
-  } else if line.suggested_batches < line.ideal_batches {
+  } else if line.mix_batches < line.ideal_batches {
     sentences.push("With more capacity, it would be {line.ideal_batches * line.recipe.batch}.")
+    if line.needs_extra_batch() { sentences.push(no_room) }
   } else if line.is_trial() {
     sentences.push("Try {line.suggested()} to find out more.")
   } else if line.suggested() + line.recipe.batch > max_portions {
     sentences.push("Another batch would pass the limit of {max_portions}.")
+  } else if line.needs_extra_batch() {
+    sentences.push(no_room)
   } else {
     sentences.push("A batch past {line.suggested()} isn't likely to earn more than it costs.")
   }
 
-  sentences.join(" ")
+  reasons = sentences.join(" ")
+  if line.evidence != :often_sold_out { return reasons }
+  "{line.history.sellouts()} of {count} days sold out.\n{reasons}"
 }

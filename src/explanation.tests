@@ -1,6 +1,9 @@
 import ./book { BatchSize, Book, Portions, Price, Recipe }
 import ./demand { certain }
-import ./fixtures { days_ago, five_saturdays, friday, record_saturdays, saturday, two_dishes }
+import ./fixtures {
+  days_ago, dishes_with, five_saturdays, friday, nearly_all_sellouts, record_saturdays, saturday,
+  two_dishes,
+}
 
 fn advice_for(book: Book, dish: Size) -> Text { advice(plan.make(book, saturday).lines[dish]) }
 
@@ -63,4 +66,26 @@ test "a batch is only called unprofitable if it is" (
       - known.expected_sales(line.suggested()).high
     expect sales * price.units <= batch * certain * cost.units
   }
+}
+
+test "it says what an extra batch is for, or why there's none" {
+  var book = dishes_with(["Laksa"], nearly_all_sellouts())
+  expect advice_for(book, 0) == "29 of 30 days sold out.\nTry 60 to find out more."
+  book.capacity = 59
+  expect advice_for(book, 0) == "29 of 30 days sold out.\nThere was no room to try more."
+  book.capacity = 49
+  expect advice_for(book, 0)
+    == "29 of 30 days sold out.\nWith more capacity, it would be 50. There was no room to try more."
+  book.dishes[0].recipe.cost = 5
+  expect advice_for(book, 0)
+    == "29 of 30 days sold out.\nNot even one batch is likely to cover its cost."
+}
+
+test "an extra batch stays within the limit on portions" {
+  var book = dishes_with(
+    ["Laksa"],
+    [(9990, 9990), (9990, 9990), (9990, 9990), (9999, 9991), (9999, 9991)],
+    9999,
+  )
+  expect advice_for(book, 0) == "3 of 5 days sold out.\nAnother batch would pass the limit of 9999."
 }

@@ -18,26 +18,44 @@ pub data Line {
   demand: Demand?,
   // The batches that would earn the most if the stall had no limit.
   ideal_batches: Size = 0,
-  // The batches that it gets within the stall's capacity.
-  suggested_batches: Size = 0,
+  // The batches that it gets in the best mix that fits the stall's capacity.
+  mix_batches: Size = 0,
+  // It gets one more, out of the room that's left over, to find out more about its demand.
+  has_extra_batch: Bool = false,
   // The portions that she typed instead.
   wanted: Portions?,
 }
 
 pub data Plan { date: Date, capacity: Portions, lines: List<Line> }
 
-pub fn Line.suggested(self) -> Int { @suggested_batches * @recipe.batch }
+pub fn Line.suggested_batches(self) -> Size {
+  @mix_batches + if @has_extra_batch { 1 } else { 0 }
+}
+
+pub fn Line.suggested(self) -> Int {
+  claim result == suggestion_for(self)
+
+  @suggested_batches() * @recipe.batch
+}
 
 // What she typed, rounded up to whole batches, or else the suggestion.
 pub fn Line.batches(self) -> Size {
-  if @wanted is some(portions) { portions.ceil_div(@recipe.batch) } else { @suggested_batches }
+  if @wanted is some(portions) { portions.ceil_div(@recipe.batch) } else { @suggested_batches() }
 }
 
 pub fn Line.portions(self) -> Size { @batches() * @recipe.batch }
 
-// A trial is more than any similar day had the chance to sell.
+// A trial is an extra batch, or more than any similar day had the chance to sell.
 pub fn Line.is_trial(self) -> Bool {
-  @demand is some(known) and known.is_open_ended() and @suggested() > known.most_sold()
+  @has_extra_batch
+    or (@demand is some(known) and known.is_open_ended() and @suggested() > known.most_sold())
+}
+
+// Whether the dish gets an extra batch if there's room for one.
+pub fn Line.needs_extra_batch(self) -> Bool {
+  @evidence == :often_sold_out
+    and @demand is some(known)
+    and 0 < @mix_batches * @recipe.batch <= known.most_sold()
 }
 
 pub fn Plan.portions(self) -> Int { @lines.sum(line => line.portions()) }
@@ -107,7 +125,7 @@ spec fn is_best_mix(lines: [Line], room: Int) -> Bool {
   every mix: List<Size> {
     if is_possible(mix, lines, room) {
       earnings_of(mix, lines)
-        <= lines.sum(line => earnings(line.recipe, line.demand, line.suggested_batches))
+        <= lines.sum(line => earnings(line.recipe, line.demand, line.mix_batches))
     }
   }
 }
@@ -119,12 +137,43 @@ spec fn all_pay(recipe: Recipe, estimate: Demand?, batches: Int) -> Bool {
   }
 }
 
+spec fn mix_portions(lines: [Line]) -> Int {
+  lines.sum(line => line.mix_batches * line.recipe.batch)
+}
+
+spec fn extra_portions(lines: [Line]) -> Int {
+  lines.sum(line => if line.has_extra_batch { line.recipe.batch } else { 0 })
+}
+
+// The best mix and the extra batch together.
+spec fn suggestion_for(line: Line) -> Int {
+  line.mix_batches * line.recipe.batch + if line.has_extra_batch { line.recipe.batch } else { 0 }
+}
+
+// The dish often sold out, its share of the mix is something that a similar day sold, and a batch
+// fits in what the mix and the extra batches above it have left.
+spec fn is_due_extra_batch(line: Line, spare: Int) -> Bool {
+  line.evidence == :often_sold_out
+    and line.mix_batches > 0
+    and any day in line.history.days {
+      line.mix_batches * line.recipe.batch <= day.observation.sold
+    }
+    and line.recipe.batch <= spare
+}
+
 pub fn make(book: Book, date: Date) -> Plan {
   claim result.date == date and result.capacity == book.capacity
   claim result.lines.size == book.dishes.size
 
-  // **Suggestions are whole batches within the capacity.**
-  claim result.lines.sum(line => line.suggested_batches * line.recipe.batch) <= book.capacity
+  // **Suggestions, with every trial, are whole batches within the capacity,** and go at most one
+  // batch past the most that a similar day sold.
+  claim result.lines.sum(line => suggestion_for(line)) <= book.capacity
+  claim result.lines.sum(line => suggestion_for(line)) <= room_to_share(book.capacity, result.lines)
+  claim every line in result.lines {
+    suggestion_for(line) == 0 or any day in line.history.days {
+      suggestion_for(line) <= day.observation.sold + line.recipe.batch
+    }
+  }
 
   // **Thin or sold-out history is flagged,** and thin history gets no suggestion.
   claim every at, line in result.lines {
@@ -132,19 +181,28 @@ pub fn make(book: Book, date: Date) -> Plan {
       and line.wanted == book.dishes[at].wanted.get(date)
       and line.history == history.similar_days(book, book.dishes[at], date)
       and is_honest(line)
-      and (line.evidence != :too_thin or line.suggested_batches == 0)
+      and (line.evidence != :too_thin or suggestion_for(line) == 0)
   }
 
   // The estimate comes from those similar days and no others.
   claim every line in result.lines { is_estimated_from_history(line) }
 
-  // **No mix of whole batches that fits would earn more,** and no suggested batch loses money.
+  // **No mix of whole batches that fits would earn more,** and no batch of the mix loses money.
   claim is_best_mix(result.lines, room_to_share(book.capacity, result.lines))
-  claim result.lines.sum(line => line.suggested_batches * line.recipe.batch)
-    <= room_to_share(book.capacity, result.lines)
+  claim mix_portions(result.lines) <= room_to_share(book.capacity, result.lines)
   claim every line in result.lines {
-    is_supported(line.recipe, line.demand, line.suggested_batches)
-      and all_pay(line.recipe, line.demand, line.suggested_batches)
+    is_supported(line.recipe, line.demand, line.mix_batches)
+      and all_pay(line.recipe, line.demand, line.mix_batches)
+  }
+
+  // The room that the mix leaves goes to the dishes that often sold out, in menu order.
+  claim every at, line in result.lines {
+    line.has_extra_batch == is_due_extra_batch(
+      line,
+      room_to_share(book.capacity, result.lines)
+        - mix_portions(result.lines)
+        - extra_portions(result.lines[..at]),
+    )
   }
 
   studied = book.dishes.map(dish => study(book, dish, date))
@@ -154,11 +212,18 @@ pub fn make(book: Book, date: Date) -> Plan {
   set_aside = studied.sum(line => if line.evidence == :too_thin { line.portions() } else { 0 })
   room = max(book.capacity - set_aside, 0)
   counts = capacity.share(offers, room)
-  lines = List.filled_by(studied.size, at => Line {
+  mix = List.filled_by(studied.size, at => Line {
     ..studied[at],
     ideal_batches: offers[at].profits.size - 1,
-    suggested_batches: counts[at],
+    mix_batches: counts[at],
   })
+
+  proof portions_add_up(mix, offers, counts)
+  lines = with_extra_batches(mix, room - mix.sum(line => line.mix_batches * line.recipe.batch))
+
+  prove every at, line in lines {
+    identical(line, Line { ..mix[at], has_extra_batch: line.has_extra_batch })
+  }
 
   prove every at, line in lines {
     set_aside_for(line)
@@ -167,14 +232,48 @@ pub fn make(book: Book, date: Date) -> Plan {
 
   prove room == room_to_share(book.capacity, lines)
   proof portions_add_up(lines, offers, counts)
+  proof suggestions_add_up(lines)
   proof best_offer_is_best_mix(lines, offers, counts, room)
+  prove mix_portions(lines) == mix_portions(mix)
+  prove is_best_mix(lines, room)
+  prove mix_portions(lines) + extra_portions(lines) <= room
   Plan { date, capacity: book.capacity, lines }
+}
+
+// The lines are the first of the mix, with no change but the extra batches that they're due.
+spec fn are_given_in_order(mix: [Line], lines: [Line], spare: Int) -> Bool {
+  lines.size <= mix.size and every at, line in lines {
+    identical(line, Line { ..mix[at], has_extra_batch: line.has_extra_batch })
+      and line.has_extra_batch == is_due_extra_batch(line, spare - extra_portions(lines[..at]))
+  }
+}
+
+// When most days sold out, the top of the estimate rests on the few that didn't, so another batch
+// may sell even if it isn't expected to pay. One that fits is within the limit on portions, since
+// the capacity is.
+fn with_extra_batches(mix: [Line], spare: Int) -> List<Line> {
+  proved require spare >= 0
+    and every line in mix { is_estimated_from_history(line) and is_honest(line) }
+  claim result.size == mix.size and extra_portions(result) <= spare
+  claim are_given_in_order(mix, result, spare)
+
+  var lines = List<Line>(), left = spare
+  for at, line in mix {
+    invariant lines.size == at and 0 <= left and left == spare - extra_portions(lines)
+    invariant are_given_in_order(mix, lines, spare)
+
+    has_extra_batch = line.needs_extra_batch() and line.recipe.batch <= left
+    if has_extra_batch { left -= line.recipe.batch }
+    lines.push(Line { ..line, has_extra_batch })
+  }
+
+  lines
 }
 
 fn study(book: Book, dish: Dish, date: Date) -> Line {
   claim is_honest(result) and is_estimated_from_history(result) and result.recipe == dish.recipe
   claim result.history == history.similar_days(book, dish, date)
-  claim result.wanted == dish.wanted.get(date) and result.suggested_batches == 0
+  claim result.wanted == dish.wanted.get(date) and suggestion_for(result) == 0
 
   similar = history.similar_days(book, dish, date)
   evidence = judge(similar)

@@ -1,5 +1,8 @@
 import ./book { BatchSize, Dollars, Price }
-import ./fixtures { days_ago, dishes_with, five_saturdays, record_saturdays, saturday, two_dishes }
+import ./fixtures {
+  days_ago, dishes_with, five_saturdays, nearly_all_sellouts, record_saturdays, saturday,
+  two_dishes,
+}
 
 fn suggestions(book: Book) -> List<Int> { make(book, saturday).lines.map(line => line.suggested()) }
 
@@ -19,7 +22,9 @@ test "a batch is suggested only if it's expected to bring in more than it costs"
 test "sellouts raise the suggestion above what the same sales would give with leftovers" {
   var book = two_dishes()
   record_saturdays(edit book.dishes[0], [(40, 40), (40, 40), (40, 40), (90, 60), (90, 80)])
-  expect suggestions(book)[0] == 80
+
+  // The best mix has 80, and the dish often sold out, so it gets an extra batch.
+  expect make(book, saturday).lines[0].mix_batches == 8 and suggestions(book)[0] == 90
   record_saturdays(edit book.dishes[0], [(90, 40), (90, 40), (90, 40)])
   expect suggestions(book)[0] == 40
 }
@@ -140,4 +145,30 @@ test "often is more than half of five or more days, but not all" {
       List.filled_by(sellouts + others, week => (50, if week < sellouts { 50 } else { 45 }))
     expect make(dishes_with(["Laksa"], days), saturday).lines[0].evidence == expected
   }
+}
+
+test "an extra batch never takes room from the best mix, or from a dish that only she can judge" {
+  var book = dishes_with(["Laksa", "Otah", "Satay"], nearly_all_sellouts(), 130)
+  record_saturdays(edit book.dishes[1], [(90, 50); 30])
+  book.dishes[2].entries.clear()
+  expect suggestions(book) == [60, 50, 0]
+  book.dishes[2].wanted[saturday] = 21
+  expect suggestions(book) == [50, 50, 0]
+
+  // The room of a dish with enough history isn't offered to the others.
+  book.dishes[1].wanted[saturday] = 0
+  expect suggestions(book) == [50, 50, 0]
+}
+
+test "an extra batch that doesn't fit leaves the room for a smaller one below it" {
+  var book = dishes_with(["Laksa", "Otah"], nearly_all_sellouts(), 110)
+  book.dishes[0].recipe.batch = 25
+  expect suggestions(book) == [50, 60]
+}
+
+test "a suggestion of nothing gets no extra batch, and one of just the most that was sold does" {
+  var book = dishes_with(["Laksa"], [(40, 40), (40, 40), (40, 40), (60, 50), (60, 50)])
+  expect suggestions(book) == [60]
+  book.dishes[0].recipe.cost = 5
+  expect suggestions(book) == [0]
 }

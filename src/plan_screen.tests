@@ -193,3 +193,52 @@ test "exactly half isn't often" {
     Driver.new(dishes_with(["Laksa"], [(50, 50), (50, 50), (50, 50), (60, 51), (50, 45), (50, 48)]))
   expect driver.line_after("p", "Laksa") == "Laksa 6 days 50 [50] 5×10 1 $244"
 }
+
+test "a dish that often sold out gets a batch more to try, which goes on the list" {
+  var driver = Driver.new(dishes_with(["Laksa"], nearly_all_sellouts()))
+  expect driver.line_after("p", "Laksa") == "Laksa often sold out try 60 [60] 6×10 9 $255"
+  expect driver.press("s").contains("Try 60 to find out more.")
+  list = driver.app.list_to_save else panic("there's no list")
+  expect list.to_text().contains("Laksa  6 batches of 10  60 portions")
+}
+
+test "four sellouts in seven days are often" {
+  var driver = Driver.new(
+    dishes_with(["Laksa"], [(50, 50), (50, 50), (50, 50), (50, 50), (60, 51), (50, 45), (50, 48)])
+  )
+  expect driver.line_after("p", "Laksa") == "Laksa often sold out try 60 [60] 6×10 10 $249"
+}
+
+test "the room that's left goes to the dishes in menu order" {
+  has_room = each(true, false)
+  var driver = Driver.new(
+    dishes_with(["Laksa", "Otah"], nearly_all_sellouts(), if has_room { 110 } else { 109 })
+  )
+  expect driver.line_after("p", "Laksa")
+    == "Laksa often sold out {if has_room { "try 60 [60] 6×10 9 $255" } else { "50 [50] 5×10 0 $250" }}"
+  expect driver.press("").contains("no room") == not has_room
+  expect driver.line_after(down, "Otah") == "Otah often sold out 50 [50] 5×10 0 $250"
+  expect driver.press("").contains("no room")
+}
+
+test "there's no extra batch if the suggestion is already past the best day" {
+  var driver =
+    Driver.new(dishes_with(["Laksa"], [(40, 40), (40, 40), (40, 40), (40, 40), (60, 47)]))
+  expect driver.line_after("p", "Laksa") == "Laksa often sold out 50 [50] 5×10 3 $235"
+  expect not driver.press("").contains("no room")
+}
+
+test "a trial past the best day's sellout doesn't get an extra batch too" {
+  var driver =
+    Driver.new(dishes_with(["Laksa"], [(50, 50), (50, 50), (50, 50), (50, 50), (50, 45)]))
+  expect driver.line_after("p", "Laksa") == "Laksa often sold out try 60 [60] 6×10 3-11 $245-285"
+}
+
+test "the total has an extra batch's takings, beside the dishes with no forecast" {
+  var book = dishes_with(["Satay", "Otah", "Laksa"], [])
+  record_saturdays(edit book.dishes[2], nearly_all_sellouts())
+
+  var driver = Driver.new(book)
+  expect driver.line_after("p40\r", "Likely") == "Likely waste 9 ($18) Takings $255 Profit $135"
+  expect driver.line_after("", "portions") == "100 of 300 portions No forecast for 1 dish"
+}

@@ -34,7 +34,7 @@ pub fn from_plan(day: Plan, marks: Marks) -> PrepList {
           and if line.wanted is some(portions) {
             0 <= result.items[at].batches * line.recipe.batch - portions < line.recipe.batch
           } else {
-            result.items[at].batches == line.suggested_batches
+            result.items[at].batches == line.suggested_batches()
           }
       }
   }

@@ -4,10 +4,10 @@ part of plan
 proof fn portions_add_up(lines: [Line], offers: [Offer], counts: [Size]) {
   require lines.size == counts.size <= offers.size
   require every at, line in lines {
-    line.suggested_batches == counts[at] and line.recipe.batch == offers[at].batch
+    line.mix_batches == counts[at] and line.recipe.batch == offers[at].batch
   }
 
-  claim lines.sum(line => line.suggested_batches * line.recipe.batch)
+  claim lines.sum(line => line.mix_batches * line.recipe.batch)
     == capacity.portions_of(offers, counts)
 
   if lines.size > 0 {
@@ -15,11 +15,17 @@ proof fn portions_add_up(lines: [Line], offers: [Offer], counts: [Size]) {
   }
 }
 
+proof fn suggestions_add_up(lines: [Line]) {
+  claim lines.sum(line => suggestion_for(line)) == mix_portions(lines) + extra_portions(lines)
+
+  if lines.size > 0 { suggestions_add_up(lines[..lines.size - 1]) }
+}
+
 // Any mix can be cut back to what's on offer. It then takes no more room, and earns no less.
 proof fn best_offer_is_best_mix(lines: [Line], offers: [Offer], counts: [Size], room: Portions) {
   require lines.size == counts.size == offers.size and capacity.is_on_offer(offers, counts)
   require every at, line in lines {
-    line.suggested_batches == counts[at] and is_offer_for(line.recipe, line.demand, offers[at])
+    line.mix_batches == counts[at] and is_offer_for(line.recipe, line.demand, offers[at])
   }
 
   require every other: List<Size> {
@@ -45,10 +51,10 @@ proof fn best_offer_is_best_mix(lines: [Line], offers: [Offer], counts: [Size], 
 proof fn profits_add_up(lines: [Line], offers: [Offer], counts: [Size]) {
   require lines.size == counts.size and capacity.is_on_offer(offers, counts)
   require every at, line in lines {
-    offers[at].profits[counts[at]] == earnings(line.recipe, line.demand, line.suggested_batches)
+    offers[at].profits[counts[at]] == earnings(line.recipe, line.demand, line.mix_batches)
   }
 
-  claim lines.sum(line => earnings(line.recipe, line.demand, line.suggested_batches))
+  claim lines.sum(line => earnings(line.recipe, line.demand, line.mix_batches))
     == capacity.profit_of(offers, counts)
 
   if lines.size > 0 {
