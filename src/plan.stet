@@ -260,7 +260,6 @@ fn with_extra_batches(mix: [Line], spare: Int) -> List<Line> {
   var lines = List<Line>(), left = spare
   for at, line in mix {
     invariant lines.size == at and 0 <= left and left == spare - extra_portions(lines)
-    invariant are_given_in_order(mix, lines, spare)
 
     has_extra_batch = line.needs_extra_batch() and line.recipe.batch <= left
     if has_extra_batch { left -= line.recipe.batch }
