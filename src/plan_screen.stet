@@ -100,8 +100,13 @@ fn reasons(app: App) {
       ui.column(width: :fill, () => {
         ui.text(explanation.advice(line), if line.evidence == :enough { plain } else { caution })
         if not line.history.days.is_empty() {
-          ui.label("Sold, latest first (+ sold out):", muted)
-          ui.text(explanation.past_sales(line.history), muted)
+          // If the panel is short, it's these that are cut off, and not the advice.
+          ui.column(height: :fill, () => {
+            ui.text(
+              "Sold, latest first (+ sold out):\n{explanation.past_sales(line.history)}",
+              muted,
+            )
+          })
         }
       })
 

@@ -1,4 +1,4 @@
-import ./book { Book, Dish, Recipe }
+import ./book { Book, Dish, Portions, Recipe }
 import ./driver { Driver, delete, down, escape }
 import ./fixtures {
   days_ago, dishes_with, five_saturdays, friday, nearly_all_sellouts, record_saturdays, saturday,
@@ -241,4 +241,14 @@ test "the total has an extra batch's takings, beside the dishes with no forecast
   var driver = Driver.new(book)
   expect driver.line_after("p40\r", "Likely") == "Likely waste 9 ($18) Takings $255 Profit $135"
   expect driver.line_after("", "portions") == "100 of 300 portions No forecast for 1 dish"
+}
+
+test "with a long menu, the past sales give way to the whole of the advice" {
+  names = ["A", "B", "C", "D", "E", "F", "G", "H", "I", "J", "K"]
+  days: List<(Portions, Portions)> =
+    List.filled_by(30, week => (50, if week < 3 { 45 } else { 50 }))
+  var driver = Driver.new(dishes_with(names.map(name => name[..]), days, 530))
+  screen = driver.press("p{down.repeat(10)}")
+  expect screen.contains("27 of 30 days sold out.") and screen.contains("no room to try more.")
+  expect screen.contains("45 45 45 50+") and driver.line_after("d", "K ").contains("[-]")
 }

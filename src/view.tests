@@ -177,3 +177,10 @@ test "a dialog refuses a figure with a stray key inside" {
     expect driver.app.revision == 0 and not driver.app.warning.is_empty()
   }
 }
+
+test "a column that grew on one screen doesn't squeeze the names on another" {
+  var driver = Driver.new(five_saturdays())
+  (plan, days) = (driver.press("p"), driver.press("d"))
+  expect driver.press("123456,{escape}p") == plan
+  expect driver.press("123456,{escape}d") == days
+}

@@ -23,7 +23,7 @@ pub fn dish_table(
 ) {
   count = app.book.dishes.size
   row = ui.table_list(
-    "dishes",
+    app.screen.name,  // A table remembers its columns' widths by its name.
     columns,
     count,
     app.row,
