@@ -34,7 +34,7 @@
 - A day's entry takes the menu's cost and price when it's first made, and keeps them unless she types others. Erasing a cost or a price puts the menu's back, and erasing the portions prepared erases the entry.
 - Moving on from a cell, or pressing q, enters what was typed there. If that's refused, she stays in the cell. Escape, Ctrl-C and closing the terminal drop it.
 - Only days before the one being planned count. A day counts for a dish only if some was prepared and the sales were entered. An open day that sold none of what was prepared is real zero demand.
-- Leftovers are worth nothing, and a customer who's turned away costs only that sale. A batch that would just break even isn't suggested.
+- Leftovers are worth nothing, and a customer who's turned away costs only that sale. A batch that would just break even isn't in the best mix.
 - A date has one set of marks, so rain that was marked in its plan is still marked on its day until she corrects it.
 - The forecast is for the whole batches that she'd prepare, and is rounded to whole portions and dollars. The total adds up the rounded figures, and leaves out the dishes with no forecast. If those are all that's to be prepared, its waste, takings and profit are "?".
 - A prep list is refused if it's over the capacity, if its day is closed or past, or if a dish with too little history has no typed quantity. Saving again replaces that day's list, and later changes don't touch it until then.

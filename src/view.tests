@@ -1,3 +1,4 @@
+import unicode
 import ./book { Book }
 import ./driver { Driver, clear_field, delete, down, escape, right, up }
 import ./fixtures { days_ago, five_saturdays, friday, record, saturday, two_dishes }
@@ -122,7 +123,12 @@ fn is_stray(char: Char, place: Place) -> Bool {
 
 fn expect_refused(place: Place, before: Str, stray: Char, after: Str) {
   var driver = at_cell(place)
-  expect driver.press("{before}{stray}").contains("[{before}{stray}_]")
+  if unicode.char_width(stray) > 0 {
+    expect driver.press("{before}{stray}").contains("[{before}{stray}_]")
+  } else {
+    expect driver.press("{before}{stray}1").contains("[{before}?")
+  }
+
   _ = driver.press("{after}\r")
   expect driver.app.revision == 0 and not driver.app.warning.is_empty()
 }
@@ -183,4 +189,13 @@ test "a column that grew on one screen doesn't squeeze the names on another" {
   (plan, days) = (driver.press("p"), driver.press("d"))
   expect driver.press("123456,{escape}p") == plan
   expect driver.press("123456,{escape}d") == days
+}
+
+test "a character with no width doesn't hide in the cell" {
+  invisible = each('\u{feff}', '\u{200b}', '\u{301}')
+  expect_refused(:price, "0", invisible, "")
+
+  var driver = at_cell(:price)
+  _ = driver.press("4{invisible}\r")
+  expect driver.app.book.dishes[0].entries[friday].price == 4
 }

@@ -1,4 +1,5 @@
 // The styles and small pieces that the screens share.
+import unicode
 import extra/term_ui as ui
 import extra/tui { Event, Key, Style }
 import ./app { Action, App }
@@ -87,8 +88,10 @@ pub fn stray_keys(edit app: App) {
   })
 }
 
+// A character with no width would be refused with nothing to see, so it doesn't count.
 fn printable(event: Event) -> Char? {
-  if event is :key(:char(char), :plain) and not char.is_unsafe_to_print() { char } else { none }
+  :key(:char(char), :plain) = event else return none
+  if char.is_unsafe_to_print() or unicode.char_width(char) == 0 { none } else { char }
 }
 
 // Shows the screen's date and its marks, and takes the keys that change them.
