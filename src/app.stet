@@ -206,6 +206,8 @@ fn App.current_plan(self) -> Plan {
 }
 
 fn App.apply(edit self, action: Action) {
+  claim if action is not :undo | :confirm { keeps_other_figures(old self, @book.value) }
+
   if @is_asking() { return @answer(action) }
 
   // A dialog is about the book as it was when it opened, so nothing else may change that meanwhile.
