@@ -158,14 +158,21 @@ pub fn App.act(edit self, action: Action) {
   // She may finish what she had begun, but the key that leaves it marks no day.
   claim if old @is_new_day { @book.marks == old @book.marks }
 
-  // The question stays until she answers it, and then it's gone. Only one answer moves the dates.
+  // The question stays until she answers it, and then it's gone. Only one answer moves the dates
+  // and the cursor.
   claim @is_new_day
     == (old @is_new_day and (has_begun(old self) or action is not :follow_date | :keep_dates))
   claim if old @is_new_day and not has_begun(old self) {
     if action is :follow_date {
-      @day == @today and @today.plus_days(1) == some(@plan_day)
+      @day == @today
+        and @today.plus_days(1) == some(@plan_day)
+        and @row == 0
+        and @figure == :prepared
     } else {
-      @day == old @day and @plan_day == old @plan_day
+      @day == old @day
+        and @plan_day == old @plan_day
+        and @row == old @row
+        and @figure == old @figure
     }
   }
 
@@ -181,9 +188,9 @@ pub fn App.act(edit self, action: Action) {
 
   // What she types goes where she left the cursor: a screen's place only moves while it's shown,
   // unless she has it follow a new date.
-  claim if @screen != :days { @figure == old @figure }
   claim if not (old @is_new_day and action is :follow_date) {
-    (@screen == :days or @day == old @day) and (@screen == :plan or @plan_day == old @plan_day)
+    (@screen == :days or (@day == old @day and @figure == old @figure))
+      and (@screen == :plan or @plan_day == old @plan_day)
   }
 
   @warning.clear()
@@ -252,7 +259,11 @@ fn App.apply(edit self, action: Action) {
 
 // Only the two answers do anything while she's being asked about a new date.
 fn App.answer(edit self, action: Action) {
-  if action is :follow_date { (@day, @plan_day) = (@today, day_after(@today)) }
+  if action is :follow_date {
+    (@day, @plan_day) = (@today, day_after(@today))
+    (@row, @figure) = (0, :prepared)
+  }
+
   if action is :follow_date | :keep_dates { @is_new_day = false }
 }
 

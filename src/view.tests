@@ -50,6 +50,15 @@ test "on any screen, t moves both dates, and Escape leaves them" {
   if screen == :plan { expect driver.app.plan.date == driver.app.plan_day }
 }
 
+test "on any screen, t puts the cursor on the first dish's Prepared, and Escape leaves it" {
+  var driver = at_midnight_after("60\r52\r50\r{each("d", "p", "m")}")
+  if each(true, false) {
+    expect driver.line_after("td80\r", "Laksa") == "Laksa 80 [-] 2.00 5.00"
+  } else {
+    expect driver.line_after("{escape}d", "Otah") == "Otah 50 [-] 0.50 1.50"
+  }
+}
+
 test "she can quit without answering" {
   var driver = at_midnight_after("")
   _ = driver.press("q")
