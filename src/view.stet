@@ -62,7 +62,7 @@ fn new_day_question(edit app: App) {
   })
 }
 
-// Each screen's key is the first letter of its name.
+// Each screen's key is the first letter of its name. Inside a figure, the screen's own is stray.
 fn tab_bar(edit app: App) {
   ui.row(gap: 1, () => {
     ui.label("Morning prep sheet", strong)
@@ -70,7 +70,7 @@ fn tab_bar(edit app: App) {
     for screen in Screen.all {
       key = Char(screen.name[0])
       ui.label(" {key} {screen.title} ", Style { reverse: screen == app.screen })
-      bind(edit app, :char(key), :show(screen))
+      if screen != app.screen or app.typed.is_empty() { bind(edit app, :char(key), :show(screen)) }
     }
 
     ui.label(" q Quit")

@@ -109,11 +109,11 @@ test "the question waits for a dialog" {
 // Each place that takes a figure, the keys that reach it, and the other printable keys that have a
 // use there.
 table Place | keys: Str          | useful: Str {
-  prepared  | ""                 | ".[]trhcudpmq"
-  sold      | "\r"               | ".[]trhcudpmq"
-  cost      | "\r{right}"        | ".[]trhcudpmq"
-  price     | "\r{right}{right}" | ".[]trhcudpmq"
-  quantity  | "p"                | "+=-s[]trhcudpmq"
+  prepared  | ""                 | ".[]trhcupmq"
+  sold      | "\r"               | ".[]trhcupmq"
+  cost      | "\r{right}"        | ".[]trhcupmq"
+  price     | "\r{right}{right}" | ".[]trhcupmq"
+  quantity  | "p"                | "+=-s[]trhcudmq"
 }
 
 // There's one dish, so the arrows have no other row to go to.
@@ -149,6 +149,14 @@ test "every stray key on the keyboard shows in the cell, and the figure is refus
     if not is_stray(stray, place) { continue }
     for after in ["", "1"] { expect_refused(place, "4", stray, after) }
   }
+}
+
+test "inside a figure, a screen's own key is stray, and the other's enters it" {
+  (own, other) = each(("d", "p"), ("p", "d"))
+  var driver = Driver.new(five_saturdays())
+  expect driver.press("{own}6{own}0\r").contains("[6{own}0_]") and driver.app.revision == 0
+  _ = driver.press("{escape}6{other}")
+  expect driver.app.revision == 1 and driver.app.screen.name.starts_with(other)
 }
 
 type Width = Int where 1 <= it <= 6
