@@ -12,6 +12,7 @@ import ./book { Portions, max_portions }
 // break even is never taken for one that pays.
 pub const certain = 1_000_000_000
 pub type Chance = Int where 0 <= it <= certain
+pub type Percent = Int where 0 <= it <= 100
 
 pub data Observation { sold: Portions, is_sold_out: Bool }
 
@@ -85,6 +86,18 @@ pub fn Demand.is_open_ended(self) -> Bool { @chances[@most_sold()] > 0 }
 // The chance that one more portion is wanted after `served`. Past the most that was ever sold, it's
 // only an upper bound.
 pub fn Demand.chance_after(self, served: Size) -> Chance { @chances[min(served, @most_sold())] }
+
+pub spec fn is_rounded_up(chance: Int, percent: Int) -> Bool {
+  (percent - 1) * certain < chance * 100 <= percent * certain
+}
+
+// The chance that the last of so many portions sells, rounded up. Past the most that was ever sold,
+// it's only an upper bound.
+pub fn Demand.sellout_percent(self, prepared: Size) -> Percent {
+  require prepared > 0
+
+  (@chance_after(prepared - 1) * 100).ceil_div(certain)
+}
 
 // The average sales of so many portions, in billionths: the sum of each one's chance of selling.
 // Past the most that was sold, each is given the last known chance.

@@ -43,6 +43,18 @@ pub fn dishes_with(names: [Str], days: [(Portions, Portions)], capacity: Portion
   book
 }
 
+pub const usual_history: List<(Portions, Portions)> =
+  [42, 48, 51, 55, 58, 60, 63, 67, 74, 86].map(sold => (Portions(100), Portions(sold)))
+
+pub const best_day_sold_out: List<(Portions, Portions)> = [
+  (50, 50),
+  (50, 32),
+  (50, 35),
+  (50, 38),
+  (50, 44),
+  (50, 46),
+]
+
 // It sold out at 50 on 29 days, and sold 51 of 60 on one.
 pub fn nearly_all_sellouts() -> List<(Portions, Portions)> {
   List.filled_by(30, week => if week == 29 { (60, 51) } else { (50, 50) })

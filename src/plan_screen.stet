@@ -5,6 +5,7 @@ import ./demand_chart
 import ./explanation
 import ./forecast
 import ./plan { Line, Plan }
+import ./sellout
 import ./widgets {
   alarm, bind, caution, date_bar, table_with_details, muted, input_cell, number_cell, plain, strong,
   typing_keys,
@@ -17,7 +18,7 @@ const columns = [
   ui.TableColumn { title: "History     ", width: :fit },
   ui.TableColumn { title: "Suggest", width: :fixed(8), align: :right },
   ui.TableColumn { title: "Prepare ", width: :fit, align: :right },
-  ui.TableColumn { title: "Batches", width: :fixed(7), align: :right },
+  ui.TableColumn { title: "Sellout", width: :fixed(7), align: :right },
   ui.TableColumn { title: "Waste", width: :fit, align: :right },
   ui.TableColumn { title: "Takings", width: :fit, align: :right },
 ]
@@ -62,7 +63,7 @@ fn cell(app: App, row: Size, column: Size) {
       row == app.row,
       if line.wanted is none { plain } else { strong },
     )
-    4 => number_cell("{line.batches()}×{line.recipe.batch}")
+    4 => number_cell(sellout.of_line(line).figure())
     5 => number_cell(forecast.of_line(line)?.waste.portions() else "?")
     else => number_cell(forecast.of_line(line)?.takings.dollars() else "?")
   }
@@ -95,7 +96,8 @@ fn totals(day: Plan) {
 fn reasons(app: App) {
   line = app.plan.lines[app.row]
   kind = explanation.kind_of_days(line.history, app.plan_day, app.book.marks_on(app.plan_day))
-  ui.panel("{line.recipe.name} on {kind}", height: :fill, padding: (1, 0), () => {
+  title = "Batches {line.batches()}×{line.recipe.batch} ─ {line.recipe.name} on {kind}"
+  ui.panel(title, height: :fill, padding: (1, 0), () => {
     ui.row(height: :fill, gap: 2, () => {
       ui.column(width: :fill, () => {
         ui.text(explanation.advice(line), if line.evidence == :enough { plain } else { caution })

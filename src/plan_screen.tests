@@ -2,7 +2,7 @@ import ./book { Book, Dish, Portions, Recipe }
 import ./driver { Driver, delete, down, escape }
 import ./fixtures {
   days_ago, dishes_with, five_saturdays, friday, nearly_all_sellouts, record_saturdays, saturday,
-  two_dishes,
+  two_dishes, usual_history,
 }
 
 fn planning() -> Driver {
@@ -13,8 +13,8 @@ fn planning() -> Driver {
 
 test "the plan starts from the suggestions" {
   var driver = planning()
-  expect driver.line_after("", "Laksa") == "Laksa 5 days 60 [60] 6×10 6 $270"
-  expect driver.line_after("", "Otah") == "Otah all sold out try 75 75 3×25 0-25 $75-113"
+  expect driver.line_after("", "Laksa") == "Laksa 5 days 60 [60] 60% 6 $270"
+  expect driver.line_after("", "Otah") == "Otah all sold out try 75 75 0-100% 0-25 $75-113"
   expect driver.line_after("", "portions") == "135 of 200 portions"
   expect driver.line_after("", "Likely")
     == "Likely waste 6-31 ($12-25) Takings $345-383 Profit $188-225"
@@ -22,28 +22,28 @@ test "the plan starts from the suggestions" {
 
 test "the forecast follows each digit, in whole batches" {
   var driver = planning()
-  expect driver.line_after("7", "Laksa") == "Laksa 5 days 60 [7_] 1×10 0 $50"
-  expect driver.line_after("5", "Laksa") == "Laksa 5 days 60 [75_] 8×10 20 $300"
-  expect driver.line_after("\r", "Laksa") == "Laksa 5 days 60 80 8×10 20 $300"
+  expect driver.line_after("7", "Laksa") == "Laksa 5 days 60 [7_] 100% 0 $50"
+  expect driver.line_after("5", "Laksa") == "Laksa 5 days 60 [75_] 20% 20 $300"
+  expect driver.line_after("\r", "Laksa") == "Laksa 5 days 60 80 20% 20 $300"
 }
 
 test "what's being typed counts for the selected dish alone" {
   var driver = planning()
-  expect driver.line_after("{down}30", "Otah") == "Otah all sold out try 75 [30_] 2×25 0 $75"
-  expect driver.line_after("", "Laksa") == "Laksa 5 days 60 60 6×10 6 $270"
+  expect driver.line_after("{down}30", "Otah") == "Otah all sold out try 75 [30_] 100% 0 $75"
+  expect driver.line_after("", "Laksa") == "Laksa 5 days 60 60 60% 6 $270"
 }
 
 test "Escape and Delete go back to the suggestion" {
   var driver = planning()
   expect driver.line_after(each("75{escape}", "75\r\r{delete}"), "Laksa")
-    == "Laksa 5 days 60 [60] 6×10 6 $270"
+    == "Laksa 5 days 60 [60] 60% 6 $270"
 }
 
 test "plus and minus step by a batch, even from a quantity that's being typed" {
   var driver = planning()
-  expect driver.line_after("++-", "Laksa").contains("[70] 7×10")
-  expect driver.line_after("15+", "Laksa").contains("[30] 3×10")
-  expect driver.line_after("----", "Laksa").contains("[0] 0×10")
+  expect driver.line_after("++-", "Laksa").contains("[70] 40%")
+  expect driver.line_after("15+", "Laksa").contains("[30] 100%")
+  expect driver.line_after("----", "Laksa").contains("[0] -")
 }
 
 test "going over the capacity is shown" {
@@ -57,7 +57,7 @@ test "a suggestion of a thousand or more is shown in full" {
   record_saturdays(edit book.dishes[1], [(1000, 1000); 5])
 
   var driver = Driver.new(book)
-  expect driver.line_after("p", "Otah") == "Otah all sold out try 1025 1025 41×25 0-25 $1500-1538"
+  expect driver.line_after("p", "Otah") == "Otah all sold out try 1025 1025 0-100% 0-25 $1500-1538"
 }
 
 test "the largest forecast is shown in full" {
@@ -68,13 +68,13 @@ test "the largest forecast is shown in full" {
 
   var driver = Driver.new(book)
   expect driver.line_after("p9999\r", "Crab")
-    == "Crab all sold out 0 [19996] 2×9998 0-9997 $9998900-19995800"
+    == "Crab all sold out 0 [19996] 0-100% 0-9997 $9998900-19995800"
   expect driver.press("").contains("-$9996900 to $0") and not driver.press("").contains("…")
 }
 
 test "thin history has no suggestion or forecast" {
   var driver = Driver.new(two_dishes())
-  expect driver.line_after("p40{down}", "Laksa") == "Laksa too thin - 40 4×10 ? ?"
+  expect driver.line_after("p40{down}", "Laksa") == "Laksa too thin - 40 ? ? ?"
   expect driver.press("").contains("No forecast for 1 dish")
 }
 
@@ -161,7 +161,7 @@ test "Tab enters a quantity, and goes on to the next dish" {
 
 test "a quantity with a stray key gets no forecast of its own, and no list" {
   var driver = planning()
-  expect driver.line_after("4 ", "Laksa") == "Laksa 5 days 60 [4 _] 6×10 6 $270"
+  expect driver.line_after("4 ", "Laksa") == "Laksa 5 days 60 [4 _] 60% 6 $270"
   expect driver.press("s").contains("whole number") and driver.app.list_to_save is none
 }
 
@@ -191,12 +191,12 @@ test "a dish that often sold out is flagged, and its panel says how often" {
 test "exactly half isn't often" {
   var driver =
     Driver.new(dishes_with(["Laksa"], [(50, 50), (50, 50), (50, 50), (60, 51), (50, 45), (50, 48)]))
-  expect driver.line_after("p", "Laksa") == "Laksa 6 days 50 [50] 5×10 1 $244"
+  expect driver.line_after("p", "Laksa") == "Laksa 6 days 50 [50] 67% 1 $244"
 }
 
 test "a dish that often sold out gets a batch more to try, which goes on the list" {
   var driver = Driver.new(dishes_with(["Laksa"], nearly_all_sellouts()))
-  expect driver.line_after("p", "Laksa") == "Laksa often sold out try 60 [60] 6×10 9 $255"
+  expect driver.line_after("p", "Laksa") == "Laksa often sold out try 60 [60] 0% 9 $255"
   expect driver.press("s").contains("Try 60 to find out more.")
   list = driver.app.list_to_save else panic("there's no list")
   expect list.to_text().contains("Laksa  6 batches of 10  60 portions")
@@ -206,7 +206,7 @@ test "four sellouts in seven days are often" {
   var driver = Driver.new(
     dishes_with(["Laksa"], [(50, 50), (50, 50), (50, 50), (50, 50), (60, 51), (50, 45), (50, 48)])
   )
-  expect driver.line_after("p", "Laksa") == "Laksa often sold out try 60 [60] 6×10 10 $249"
+  expect driver.line_after("p", "Laksa") == "Laksa often sold out try 60 [60] 0% 10 $249"
 }
 
 test "the room that's left goes to the dishes in menu order" {
@@ -215,23 +215,23 @@ test "the room that's left goes to the dishes in menu order" {
     dishes_with(["Laksa", "Otah"], nearly_all_sellouts(), if has_room { 110 } else { 109 })
   )
   expect driver.line_after("p", "Laksa")
-    == "Laksa often sold out {if has_room { "try 60 [60] 6×10 9 $255" } else { "50 [50] 5×10 0 $250" }}"
+    == "Laksa often sold out {if has_room { "try 60 [60] 0% 9 $255" } else { "50 [50] 100% 0 $250" }}"
   expect driver.press("").contains("no room") == not has_room
-  expect driver.line_after(down, "Otah") == "Otah often sold out 50 [50] 5×10 0 $250"
+  expect driver.line_after(down, "Otah") == "Otah often sold out 50 [50] 100% 0 $250"
   expect driver.press("").contains("no room")
 }
 
 test "there's no extra batch if the suggestion is already past the best day" {
   var driver =
     Driver.new(dishes_with(["Laksa"], [(40, 40), (40, 40), (40, 40), (40, 40), (60, 47)]))
-  expect driver.line_after("p", "Laksa") == "Laksa often sold out 50 [50] 5×10 3 $235"
+  expect driver.line_after("p", "Laksa") == "Laksa often sold out 50 [50] 0% 3 $235"
   expect not driver.press("").contains("no room")
 }
 
 test "a trial past the best day's sellout doesn't get an extra batch too" {
   var driver =
     Driver.new(dishes_with(["Laksa"], [(50, 50), (50, 50), (50, 50), (50, 50), (50, 45)]))
-  expect driver.line_after("p", "Laksa") == "Laksa often sold out try 60 [60] 6×10 3-11 $245-285"
+  expect driver.line_after("p", "Laksa") == "Laksa often sold out try 60 [60] 0-80% 3-11 $245-285"
 }
 
 test "the total has an extra batch's takings, beside the dishes with no forecast" {
@@ -251,4 +251,24 @@ test "with a long menu, the past sales give way to the whole of the advice" {
   screen = driver.press("p{down.repeat(10)}")
   expect screen.contains("27 of 30 days sold out.") and screen.contains("no room to try more.")
   expect screen.contains("45 45 45 50+") and driver.line_after("d", "K ").contains("[-]")
+}
+
+test "the panel has the batches that she'd prepare" {
+  var driver = planning()
+  for (keys, batches) in [
+    ("", "6×10"),
+    ("7", "1×10"),
+    ("5", "8×10"),
+    ("-", "7×10"),
+    ("0", "0×10"),
+    (down, "3×25"),
+  ] {
+    expect driver.press(keys).contains("Batches {batches} ")
+  }
+}
+
+test "at 80 columns, the Sellout column takes no room from the names" {
+  var driver = Driver.new(dishes_with(["Hainanese chicken rice set"], usual_history))
+  expect driver.line_after("p", "Dish") == "Dish History Suggest Prepare Sellout Waste Takings"
+  expect driver.line_after("", "Hainanese") == "Hainanese chicken rice … 10 days 60 [60] 50% 5 $277"
 }
