@@ -1,8 +1,8 @@
 // The state of the interface, and what the hawker can do to it. There are no ports here.
 import time { Date }
 import ./book {
-  Book, Figure, Mark, Portions, Recipe, Refusal, parse_batch, parse_name, parse_portions,
-  parse_price,
+  Book, Figure, Mark, Portions, Recipe, Refusal, parse_batch, parse_limit, parse_name,
+  parse_portions, parse_price,
 }
 import ./plan { Plan }
 import ./prep_list { PrepList }
@@ -16,7 +16,7 @@ pub data DishForm {
   batch: Text = "",
 }
 
-pub type Dialog = dish(DishForm) | capacity(Text) | removal
+pub type Dialog = dish(DishForm) | capacity(Text) | limit(Text) | removal
 
 // In a cell, anything but the screen's `figure_chars` is a stray key.
 pub table Screen | title: Str | figure_chars: Str {
@@ -47,6 +47,7 @@ pub type Action =
   | edit_dish
   | remove_dish
   | edit_capacity
+  | edit_limit
   | undo
   | confirm
   | cancel
@@ -133,6 +134,7 @@ spec fn keeps_other_figures(before: App, after: Book) -> Bool {
     and after.dishes.size == before.book.dishes.size
     and every at, dish in before.book.dishes {
       after.dishes[at].recipe == dish.recipe
+        and after.dishes[at].limit == dish.limit
         and every date: Date {
           (at == before.row and date == before.day)
             or after.dishes[at].entries.get(date) == dish.entries.get(date)
@@ -250,6 +252,7 @@ fn App.apply(edit self, action: Action) {
     :edit_dish => if has_dish { @dialog = :dish(form_for(@row, @book.dishes[@row].recipe)) }
     :remove_dish => if has_dish { @dialog = :removal }
     :edit_capacity => @dialog = :capacity("")
+    :edit_limit => if has_dish { @dialog = :limit("") }
     :undo => @undo()
     :confirm => @confirm()
     :cancel => (@dialog, @typed) = (none, "")
@@ -429,6 +432,17 @@ fn App.confirm(edit self) {
     keeps_every_figure(old @book.value, @book.value)
   }
 
+  // A limit changes only in its own dish's dialog, and then to what she typed.
+  claim if old @dialog is not some(:removal) {
+    every at, dish in old @book.dishes {
+      if succeeds and at == old @row and old @dialog is some(:limit(text)) {
+        parse_limit(text) returns typed and @book.dishes[at].limit == typed
+      } else {
+        @book.dishes[at].limit == dish.limit
+      }
+    }
+  }
+
   row = @row
   dialog = copy @dialog else return
   match dialog {
@@ -440,6 +454,10 @@ fn App.confirm(edit self) {
     :capacity(text) => {
       capacity = parse_portions(text)
       @change((edit book) => book.capacity = capacity)
+    }
+    :limit(text) => {
+      limit = parse_limit(text)
+      @change((edit book) => book.dishes[row].limit = limit)
     }
     :removal => {
       @change((edit book) => { _ = book.dishes.remove(row) })

@@ -13,6 +13,9 @@ pub type Dollars = Decimal(2)
 pub type Price = Dollars where 0 <= it <= 999.99
 pub type Name = Text where not it.is_blank(), "can't be blank"
 
+// The greatest chance of selling out that she'll accept for a dish, in percent.
+pub type Limit = Int where 1 <= it <= 99
+
 // What a dish is today. Its cost and price are for one portion.
 pub data Recipe { name: Name, cost: Price, price: Price, batch: BatchSize }
 
@@ -26,6 +29,7 @@ pub data Dish {
   recipe: Recipe,
   entries: Map<Date, Entry> = Map(),
   wanted: Map<Date, Portions> = Map(),
+  limit: Limit? = none,
 }
 
 pub data Marks { is_rainy: Bool = false, is_holiday: Bool = false, is_closed: Bool = false }
@@ -44,6 +48,7 @@ pub table Refusal  | message: Str {
   bad_portions     | "Portions are a whole number from 0 to 9999."
   bad_batch        | "A batch is a whole number of portions from 1 to 9999."
   bad_price        | "A cost or a price is from 0 to 999.99, such as 4.50."
+  bad_limit        | "A limit is a whole number from 1 to 99, or blank for none."
   blank_name       | "The dish needs a name."
   name_taken       | "Another dish already has that name."
   oversold         | "You can't sell more than you prepared."
@@ -73,6 +78,12 @@ pub fn parse_price(text: Str) -> Price {
   Price.of(amount) else fail Refusal.bad_price
 }
 
+pub fn parse_limit(text: Str) -> Limit? {
+  if text.is_blank() { return none }
+  number = text.trim().parse_digits(10) else fail Refusal.bad_limit
+  some(Limit.of(number) else fail Refusal.bad_limit)
+}
+
 pub fn parse_name(text: Str) -> Name {
   Name.of(copy unicode.trim(text)) else fail Refusal.blank_name
 }
@@ -82,7 +93,7 @@ pub fn Book.put_recipe(edit self, index: Size?, take recipe: Recipe) {
   claim if fails { identical(self, old self) }
   claim identical(self, Book { ..old self, dishes: @dishes })
 
-  // **No figure is lost:** a dish that's changed keeps its entries and its typed quantities.
+  // **No figure is lost:** a dish that's changed keeps its entries, typed quantities and limit.
   claim if succeeds {
     if index is some(at) {
       identical(@dishes, (old @dishes).with_item_at(at, Dish { ..(old @dishes)[at], recipe }))

@@ -15,6 +15,12 @@ test "a price is dollars and cents, and is never rounded" {
   expect parse_price(each("", ".", "-1", "4.505", "1000", "4.5.0", "4e1", "4E1")) fails :bad_price
 }
 
+test "a limit is from 1 to 99, or blank" {
+  expect parse_limit("1") == 1 and parse_limit(" 99 ") == 99
+  expect parse_limit(each("", " ")) is none
+  expect parse_limit(each("0", "100", "12.5", "2o", "-5", "+5", "20%")) fails :bad_limit
+}
+
 test "a name can't be blank" {
   expect parse_name(" 海南鸡饭 ") == "海南鸡饭"
   expect parse_name(each("", "  ", "\u{3000}")) fails :blank_name
@@ -96,7 +102,7 @@ test "each mark is turned on and off by itself" {
   expect book.marks_on(monday) == Marks { is_rainy: true, is_closed: true }
 }
 
-test "a sample of sheet.json is read" {
+test "a sample of sheet.json, from before limits, is read" {
   saved = """
     \{
       "capacity": 250,

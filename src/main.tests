@@ -62,6 +62,20 @@ test "what's entered is there at the next start, however the program ended" with
   })
 }
 
+test "a limit survives changing its dish and starting again" with scenarios {
+  scenarios.run(main, autostart: false, () => {
+    first = start()
+    press(first, "250\rnLaksa\r2\r4\r10\rl20\r", "20%")
+    press(first, "\r lemak\r\r\x156\r\r", "6.00")
+    first.type_text("q")
+    expect first.wait_for_exit(10s) == 0
+
+    second = start()
+    press(second, "m", "20%")
+    expect screen(second).contains("Laksa lemak") and saved_book().dishes[0].limit == 20
+  })
+}
+
 test "a second copy is refused while the first has the folder" with scenarios {
   scenarios.run(main, autostart: false, () => {
     first = start()

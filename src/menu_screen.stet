@@ -1,7 +1,7 @@
 // The Menu screen: the dishes, and the stall's capacity.
 import extra/term_ui as ui
 import ./app { App, DishForm }
-import ./book { Recipe }
+import ./book { Dish }
 import ./widgets { alarm, bind, dish_table, muted, number_cell, strong }
 
 const columns = [
@@ -9,9 +9,13 @@ const columns = [
   ui.TableColumn { title: "Cost", width: :fixed(8), align: :right },
   ui.TableColumn { title: "Price", width: :fixed(8), align: :right },
   ui.TableColumn { title: "Batch", width: :fixed(8), align: :right },
+  ui.TableColumn { title: "Limit", width: :fixed(6), align: :right },
 ]
 
-pub const help = ["↑↓ dish  n new dish  Enter change it  Del remove it", "c capacity  u undo"]
+pub const help = [
+  "↑↓ dish  n new dish  Enter change it  Del remove it",
+  "l limit its chance of selling out  c capacity  u undo",
+]
 
 pub fn show(edit app: App) {
   ui.label(
@@ -28,28 +32,34 @@ pub fn show(edit app: App) {
       edit app,
       columns,
       :fill,
-      (shown, row, column) => cell(shown.book.dishes[row].recipe, column),
+      (shown, row, column) => cell(shown.book.dishes[row], column),
     )
     bind(edit app, :enter, :edit_dish)
     bind(edit app, :delete, :remove_dish)
+    bind(edit app, :char('l'), :edit_limit)
   }
 
   bind(edit app, :char('c'), :edit_capacity)
 }
 
-fn cell(recipe: Recipe, column: Size) {
+fn cell(dish: Dish, column: Size) {
+  recipe = dish.recipe
   match column {
     0 => ui.label(recipe.name)
     1 => number_cell(recipe.cost.text())
     2 => number_cell(recipe.price.text())
-    else => number_cell("{recipe.batch}")
+    3 => number_cell("{recipe.batch}")
+    else => number_cell(limit_text(dish))
   }
 }
+
+fn limit_text(dish: Dish) -> Text { dish.limit.map(limit => "{limit}%") else "none" }
 
 pub fn show_dialog(edit app: App) {
   title = match app.dialog else return {
     :dish(form) => if form.index is none { "New dish" } else { "Change the dish" }
     :capacity(_) => "The stall's capacity"
+    :limit(_) => "Limit the chance of selling out"
     :removal => "Remove the dish?"
   }
 
@@ -59,6 +69,7 @@ pub fn show_dialog(edit app: App) {
       is_confirmed = match edit dialog {
         :dish(form) => dish_fields(edit form)
         :capacity(text) => capacity_field(edit text)
+        :limit(text) => limit_field(app.book.dishes[app.row], edit text)
         :removal => removal_question(app.book.dishes[app.row].recipe.name)
       }
     }
@@ -81,6 +92,12 @@ fn dish_fields(edit form: DishForm) -> Bool {
 fn capacity_field(edit text: Text) -> Bool {
   ui.text("How many portions can you prepare in a day, over all dishes?")
   field("Portions", edit text)
+}
+
+fn limit_field(dish: Dish, edit text: Text) -> Bool {
+  ui.text("The limit for {dish.recipe.name} is now: {limit_text(dish)}")
+  ui.text("Type a percent from 1 to 99, or leave it blank for none.")
+  field("Percent", edit text)
 }
 
 fn removal_question(name: Str) -> Bool {

@@ -17,8 +17,8 @@ test "a new stall is asked for its capacity, and then for a dish" {
 
 test "a dish is added and changed" {
   var driver = with_two_dishes()
-  expect driver.line_after("", "Satay") == "Satay 0.30 0.80 50"
-  expect driver.line_after("{up}\r\r\r{clear_field}5\r\r", "Laksa") == "Laksa 2.00 5.00 10"
+  expect driver.line_after("", "Satay") == "Satay 0.30 0.80 50 none"
+  expect driver.line_after("{up}\r\r\r{clear_field}5\r\r", "Laksa") == "Laksa 2.00 5.00 10 none"
 }
 
 test "a dish that's refused stays in its dialog, and Escape drops it" {
@@ -34,4 +34,27 @@ test "a dish is removed only after y" {
   expect driver.press(escape).contains("Satay")
   expect not driver.press("{delete}y").contains("Satay")
   expect driver.press("{delete}y").contains("no dishes yet")
+}
+
+test "a limit is a whole percent from 1 to 99, for the selected dish alone" {
+  var driver = with_two_dishes()
+  expect driver.press("l{each("0", "100", "12.5", "2o")}\r").contains("A limit is a whole number")
+  expect driver.app.book.dishes.all(dish => dish.limit is none)
+  expect driver.line_after("{clear_field}20\r", "Satay") == "Satay 0.30 0.80 50 20%"
+  expect driver.app.book.dishes[0].limit is none
+}
+
+test "Escape keeps a limit, a blank removes it, and u brings it back" {
+  var driver = with_two_dishes()
+  expect driver.press("l20\rl").contains("The limit for Satay is now: 20%")
+  expect driver.line_after("5{escape}", "Satay").contains("20%")
+  expect driver.line_after("l\r", "Satay").contains("none")
+  expect driver.line_after("u", "Satay").contains("20%")
+}
+
+test "l does nothing with no dishes, or on another screen" {
+  var empty = Driver.new(Book { capacity: 200 }), driver = with_two_dishes()
+  _ = empty.press("l")
+  _ = driver.press(each("dl", "pl"))
+  expect empty.app.dialog is none and driver.app.dialog is none
 }

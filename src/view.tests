@@ -190,8 +190,10 @@ test "the digits around a key that does nothing don't run together" {
 }
 
 test "a dialog refuses a figure with a stray key inside" {
-  // These are the keys before and after the figure: the capacity, a cost, a price and a batch.
-  (before, after) = each(("c", "\r"), ("\r\r", "\r\r\r"), ("\r\r\r", "\r\r"), ("\r\r\r\r", "\r"))
+  // These are the keys before and after the figure: the capacity, a limit, a cost, a price and a
+  // batch.
+  (before, after) =
+    each(("c", "\r"), ("l", "\r"), ("\r\r", "\r\r\r"), ("\r\r\r", "\r\r"), ("\r\r\r\r", "\r"))
   for code in 32..127 {
     stray = Char(u8(code))
     if stray.is_digit() or stray == '.' { continue }
