@@ -159,3 +159,17 @@ pub fn similar_days(book: Book, dish: Dish, date: Date) -> History {
   if closest.size >= min_days { return History { likeness: :same_weekday, days: closest } }
   History { likeness: :same_kind, days: latest_days(book, dish, date, :same_kind) }
 }
+
+// The dish's latest days of any kind, up to and including today.
+pub fn days_on_sale(book: Book, dish: Dish, today: Date) -> List<PastDay> {
+  claim every day in result { day.date <= today and really_happened(book, dish, day) }
+
+  var dates = dish.entries.keys(), days = List<PastDay>()
+  dates.sort_by_int(date => date.day_number())
+  for date in reverse dates {
+    if days.size == max_days { break }
+    if date <= today and observe(book, dish, date) is some(day) { days.push(day) }
+  }
+
+  days
+}

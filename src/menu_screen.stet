@@ -1,7 +1,8 @@
-// The Menu screen: the dishes, and the stall's capacity.
+// The Menu screen: the dishes, their limits, and the stall's capacity.
 import extra/term_ui as ui
 import ./app { App, DishForm }
 import ./book { Dish }
+import ./history
 import ./widgets { alarm, bind, dish_table, muted, number_cell, strong }
 
 const columns = [
@@ -10,6 +11,7 @@ const columns = [
   ui.TableColumn { title: "Price", width: :fixed(8), align: :right },
   ui.TableColumn { title: "Batch", width: :fixed(8), align: :right },
   ui.TableColumn { title: "Limit", width: :fixed(6), align: :right },
+  ui.TableColumn { title: "Sold out", width: :fixed(9), align: :right },
 ]
 
 pub const help = [
@@ -28,12 +30,7 @@ pub fn show(edit app: App) {
     ui.text("There are no dishes yet. Press n to add one.")
     ui.spacer()
   } else {
-    dish_table(
-      edit app,
-      columns,
-      :fill,
-      (shown, row, column) => cell(shown.book.dishes[row], column),
-    )
+    dish_table(edit app, columns, :fill, cell)
     bind(edit app, :enter, :edit_dish)
     bind(edit app, :delete, :remove_dish)
     bind(edit app, :char('l'), :edit_limit)
@@ -42,18 +39,26 @@ pub fn show(edit app: App) {
   bind(edit app, :char('c'), :edit_capacity)
 }
 
-fn cell(dish: Dish, column: Size) {
+fn cell(app: App, row: Size, column: Size) {
+  dish = app.book.dishes[row]
   recipe = dish.recipe
   match column {
     0 => ui.label(recipe.name)
     1 => number_cell(recipe.cost.text())
     2 => number_cell(recipe.price.text())
     3 => number_cell("{recipe.batch}")
-    else => number_cell(limit_text(dish))
+    4 => number_cell(limit_text(dish))
+    else => number_cell(sellouts_text(app, dish))
   }
 }
 
 fn limit_text(dish: Dish) -> Text { dish.limit.map(limit => "{limit}%") else "none" }
+
+fn sellouts_text(app: App, dish: Dish) -> Text {
+  days = history.days_on_sale(app.book.value, dish, app.today)
+  if days.is_empty() { return "-" }
+  "{days.count(day => day.observation.is_sold_out)} of {days.size}"
+}
 
 pub fn show_dialog(edit app: App) {
   title = match app.dialog else return {

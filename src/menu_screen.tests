@@ -1,5 +1,6 @@
 import ./book { Book }
 import ./driver { Driver, clear_field, delete, escape, up }
+import ./fixtures { days_ago, record, saturday, two_dishes }
 
 fn with_two_dishes() -> Driver {
   var driver = Driver.new(Book { capacity: 200 })
@@ -17,8 +18,8 @@ test "a new stall is asked for its capacity, and then for a dish" {
 
 test "a dish is added and changed" {
   var driver = with_two_dishes()
-  expect driver.line_after("", "Satay") == "Satay 0.30 0.80 50 none"
-  expect driver.line_after("{up}\r\r\r{clear_field}5\r\r", "Laksa") == "Laksa 2.00 5.00 10 none"
+  expect driver.line_after("", "Satay") == "Satay 0.30 0.80 50 none -"
+  expect driver.line_after("{up}\r\r\r{clear_field}5\r\r", "Laksa") == "Laksa 2.00 5.00 10 none -"
 }
 
 test "a dish that's refused stays in its dialog, and Escape drops it" {
@@ -40,7 +41,7 @@ test "a limit is a whole percent from 1 to 99, for the selected dish alone" {
   var driver = with_two_dishes()
   expect driver.press("l{each("0", "100", "12.5", "2o")}\r").contains("A limit is a whole number")
   expect driver.app.book.dishes.all(dish => dish.limit is none)
-  expect driver.line_after("{clear_field}20\r", "Satay") == "Satay 0.30 0.80 50 20%"
+  expect driver.line_after("{clear_field}20\r", "Satay") == "Satay 0.30 0.80 50 20% -"
   expect driver.app.book.dishes[0].limit is none
 }
 
@@ -57,4 +58,35 @@ test "l does nothing with no dishes, or on another screen" {
   _ = empty.press("l")
   _ = driver.press(each("dl", "pl"))
   expect empty.app.dialog is none and driver.app.dialog is none
+}
+
+test "sellouts are counted over the open days with some prepared and the sales entered" {
+  var book = two_dishes()
+  edit dish = book.dishes[0]
+  for ago in [0, 1, 4] { record(edit dish, days_ago(ago), 50, 50) }
+  for ago in [2, 3] { record(edit dish, days_ago(ago), 50, 40) }
+  record(edit dish, days_ago(5), 50, none)
+  record(edit dish, days_ago(6), 0, 0)
+  book.toggle(days_ago(1), :rain)
+  book.toggle(days_ago(4), :closed)
+
+  var driver = Driver.new(book)
+  expect driver.line_after("m", "Laksa") == "Laksa 2.00 5.00 10 none 2 of 4"
+  expect driver.line_after("", "Otah") == "Otah 0.50 1.50 25 none -"
+}
+
+test "they're the latest 30 up to today, in whatever order they were entered" {
+  var book = two_dishes()
+
+  // These run from tomorrow back to 41 days ago. Those from 20 days ago sold out.
+  for step in 0..43 {
+    ago = step * 17 % 43 - 1
+    record(edit book.dishes[0], days_ago(ago), 50, if ago >= 20 { 50 } else { 0 })
+  }
+
+  for ago in [3, 4] { book.toggle(days_ago(ago), :closed) }
+  var driver = Driver.new(book)
+  expect driver.line_after("[[m", "Laksa").ends_with(" 12 of 30")
+  driver.app.set_today(saturday)
+  expect driver.line_after(escape, "Laksa").ends_with(" 11 of 30")
 }
