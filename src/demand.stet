@@ -99,6 +99,12 @@ pub fn Demand.sellout_percent(self, prepared: Size) -> Percent {
   (@chance_after(prepared - 1) * 100).ceil_div(certain)
 }
 
+// The last of so many portions has at most this chance of selling, before any rounding up. Past the
+// most that was sold, it's given the last known chance.
+pub spec fn Demand.meets(self, limit: Int, portions: Int) -> Bool {
+  portions > 0 and @chances[min(portions, @chances.size) - 1] * 100 <= limit * certain
+}
+
 // The average sales of so many portions, in billionths: the sum of each one's chance of selling.
 // Past the most that was sold, each is given the last known chance.
 pub spec fn Demand.sales(self, portions: Int) -> Int {

@@ -1,6 +1,6 @@
 // Books for the tests to start from.
 import time { Date }
-import ./book { Book, Dish, Entry, Portions, Recipe }
+import ./book { Book, Dish, Entry, Limit, Portions, Recipe }
 
 // Today, in these tests.
 pub const friday = Date { year: 2027, month: 1, day: 8 }
@@ -40,6 +40,12 @@ pub fn dishes_with(names: [Str], days: [(Portions, Portions)], capacity: Portion
     book.dishes.push(dish)
   }
 
+  book
+}
+
+// Gives the first dishes these limits.
+pub fn with_limits(take book: Book, limits: [Limit?]) -> Book {
+  for at, limit in limits { book.dishes[at].limit = limit }
   book
 }
 

@@ -2,7 +2,7 @@
 part proofs/plan
 
 import time { Date }
-import ./book { Book, Dish, Portions, Recipe, max_portions }
+import ./book { Book, Dish, Limit, Portions, Recipe, max_portions }
 import ./capacity { Offer }
 import ./demand { Demand, certain }
 import ./history { History }
@@ -16,6 +16,7 @@ pub data Line {
   evidence: Evidence,
   // This is none if the history is too thin.
   demand: Demand?,
+  limit: Limit?,
   // The batches that would earn the most if the stall had no limit.
   ideal_batches: Size = 0,
   // The batches that it gets in the best mix that fits the stall's capacity.
@@ -178,6 +179,7 @@ pub fn make(book: Book, date: Date) -> Plan {
   // **Thin or sold-out history is flagged,** and thin history gets no suggestion.
   claim every at, line in result.lines {
     line.recipe == book.dishes[at].recipe
+      and line.limit == book.dishes[at].limit
       and line.wanted == book.dishes[at].wanted.get(date)
       and line.history == history.similar_days(book, book.dishes[at], date)
       and is_honest(line)
@@ -271,7 +273,7 @@ fn with_extra_batches(mix: [Line], spare: Int) -> List<Line> {
 
 fn study(book: Book, dish: Dish, date: Date) -> Line {
   claim is_honest(result) and is_estimated_from_history(result) and result.recipe == dish.recipe
-  claim result.history == history.similar_days(book, dish, date)
+  claim result.history == history.similar_days(book, dish, date) and result.limit == dish.limit
   claim result.wanted == dish.wanted.get(date) and suggestion_for(result) == 0
 
   similar = history.similar_days(book, dish, date)
@@ -285,6 +287,7 @@ fn study(book: Book, dish: Dish, date: Date) -> Line {
     } else {
       demand.estimate(similar.days.map(day => day.observation))
     },
+    limit: dish.limit,
     wanted: dish.wanted.get(date),
   }
 }

@@ -63,7 +63,7 @@ fn cell(app: App, row: Size, column: Size) {
       row == app.row,
       if line.wanted is none { plain } else { strong },
     )
-    4 => number_cell(sellout.of_line(line).figure())
+    4 => sellout_cell(line)
     5 => number_cell(forecast.of_line(line)?.waste.portions() else "?")
     else => number_cell(forecast.of_line(line)?.takings.dollars() else "?")
   }
@@ -72,6 +72,15 @@ fn cell(app: App, row: Size, column: Size) {
 fn suggestion(line: Line) -> Text {
   if line.evidence == :too_thin { return "-" }
   if line.is_trial() { "try {line.suggested()}" } else { "{line.suggested()}" }
+}
+
+fn sellout_cell(line: Line) {
+  figure = sellout.of_line(line).figure()
+  if sellout.unmet_limit(line) is none {
+    number_cell(figure)
+  } else {
+    number_cell("{figure}!", alarm)
+  }
 }
 
 fn totals(day: Plan) {

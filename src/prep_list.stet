@@ -1,11 +1,12 @@
 // The list that she takes to the kitchen.
 import time { Date }
 import unicode
-import ./book { BatchSize, Marks, Name, Portions, Refusal }
+import ./book { BatchSize, Limit, Marks, Name, Portions, Refusal }
 import ./plan { Plan }
+import ./sellout
 import ./wording
 
-pub data Item { name: Name, batches: Size, batch: BatchSize }
+pub data Item { name: Name, batches: Size, batch: BatchSize, unmet_limit: Limit? }
 
 pub type PrepList {
   pub readonly date: Date,
@@ -39,6 +40,13 @@ pub fn from_plan(day: Plan, marks: Marks) -> PrepList {
       }
   }
 
+  // **Every limit is met by the portions on the list, or flagged there.**
+  claim if succeeds {
+    every at, item in result.items {
+      sellout.is_met_or_flagged(day.lines[at], item.batches * item.batch, item.unmet_limit)
+    }
+  }
+
   if marks.is_closed { fail Refusal.day_closed }
 
   // Otherwise the list would tell her to make none of a dish that the sheet knows nothing about.
@@ -51,6 +59,7 @@ pub fn from_plan(day: Plan, marks: Marks) -> PrepList {
     name: line.recipe.name,
     batches: line.batches(),
     batch: line.recipe.batch,
+    unmet_limit: sellout.unmet_limit(line),
   })
 
   PrepList { date: day.date, marks, capacity: day.capacity, items }
@@ -73,5 +82,10 @@ pub fn PrepList.to_text(self) -> Text {
   if not conditions.is_empty() { text.add(" ({conditions})") }
   text.add("\n\n{unicode.format_table(rows, [:left, :right, :right])}")
   text.add("\nTotal: {total.with_commas()} of the stall's {@capacity.with_commas()} portions\n")
+
+  warnings = @items.filter_map(
+    item => "{item.name}: may sell out more often than your limit of {try item.unmet_limit}%\n"
+  )
+  if not warnings.is_empty() { text.add("\n{warnings.join("")}") }
   text
 }

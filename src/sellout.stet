@@ -1,4 +1,6 @@
-// The chance that a dish sells out, for the portions that she'd prepare.
+// The chance that a dish sells out, for the portions that she'd prepare, and whether that's within
+// her limit.
+import ./book { Limit }
 import ./demand { Percent, is_rounded_up }
 import ./plan { Line }
 
@@ -33,6 +35,26 @@ pub fn of_line(line: Line) -> Sellout {
     :at_most(percent)
   } else {
     :exactly(percent)
+  }
+}
+
+// Returns the dish's limit if she has to be warned that it may not be met.
+pub fn unmet_limit(line: Line) -> Limit? {
+  claim is_met_or_flagged(line, line.portions(), result)
+
+  limit = try line.limit
+  match of_line(line) {
+    :exactly(percent) | :at_most(percent) => if percent <= limit { none } else { limit }
+    :nothing_prepared | :too_thin => limit
+  }
+}
+
+// **A limit is either met by the estimate or flagged,** and nothing else is flagged.
+pub spec fn is_met_or_flagged(line: Line, portions: Int, flag: Limit?) -> Bool {
+  if line.limit is some(limit) and line.demand is some(known) and known.meets(limit, portions) {
+    flag is none
+  } else {
+    flag == line.limit
   }
 }
 
