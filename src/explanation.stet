@@ -59,3 +59,16 @@ pub fn advice(line: Line) -> Text {
   if line.evidence != :often_sold_out { return reasons }
   "{line.history.sellouts()} of {count} days sold out.\n{reasons}"
 }
+
+// Returns none if the dish has no limit.
+pub fn about_limit(line: Line) -> Text? {
+  limit = try line.limit
+  needed = line.needed_batches * line.recipe.batch
+  enough: Text = if line.demand is some(known) and known.sellout_percent(needed) <= limit {
+    needed.with_noun("portion", "portions")
+  } else {
+    "history can't tell what"
+  }
+
+  "Your limit is {limit}%: {enough} would meet it."
+}

@@ -1,8 +1,8 @@
-import ./book { BatchSize, Book, Portions, Price, Recipe }
+import ./book { BatchSize, Book, Limit, Portions, Price, Recipe }
 import ./demand { certain }
 import ./fixtures {
-  days_ago, dishes_with, five_saturdays, friday, nearly_all_sellouts, record_saturdays, saturday,
-  two_dishes,
+  best_day_sold_out, days_ago, dishes_with, five_saturdays, friday, nearly_all_sellouts,
+  record_saturdays, saturday, two_dishes, usual_history, with_limits,
 }
 
 fn advice_for(book: Book, dish: Size) -> Text { advice(plan.make(book, saturday).lines[dish]) }
@@ -88,4 +88,25 @@ test "an extra batch stays within the limit on portions" {
     9999,
   )
   expect advice_for(book, 0) == "3 of 5 days sold out.\nAnother batch would pass the limit of 9999."
+}
+
+fn line_with(days: [(Portions, Portions)], limit: Limit?, capacity: Portions = 300) -> Line {
+  plan.make(with_limits(dishes_with(["Laksa"], days, capacity), [limit]), saturday).lines[0]
+}
+
+test "it gives the fewest portions that meet a limit, in whole batches" {
+  expect about_limit(line_with(usual_history, none)) is none
+  for (limit, portions) in [(99, 50), (80, 50), (79, 60), (20, 70), (19, 80), (1, 90)] {
+    expect about_limit(line_with(usual_history, Limit(limit)))
+      == "Your limit is {limit}%: {portions} portions would meet it."
+  }
+
+  expect about_limit(line_with([(50, 0); 5], 1)) == "Your limit is 1%: 10 portions would meet it."
+}
+
+test "history can't tell what meets a limit below the last known chance" {
+  expect about_limit(line_with(best_day_sold_out, 17))
+    == "Your limit is 17%: 50 portions would meet it."
+  expect about_limit(line_with(best_day_sold_out, 16))
+    == "Your limit is 16%: history can't tell what would meet it."
 }

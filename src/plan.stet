@@ -17,7 +17,10 @@ pub data Line {
   // This is none if the history is too thin.
   demand: Demand?,
   limit: Limit?,
-  // The batches that would earn the most if the stall had no limit.
+  // The batches that its limit calls for.
+  needed_batches: Size,
+  // The batches that would earn the most if the stall had room for everything, and the dish no
+  // limit.
   ideal_batches: Size = 0,
   // The batches that it gets in the best mix that fits the stall's capacity.
   mix_batches: Size = 0,
@@ -97,6 +100,17 @@ spec fn is_supported(recipe: Recipe, estimate: Demand?, batches: Int) -> Bool {
     or (estimate is some(known)
       and batches > 0
       and (batches - 1) * recipe.batch < known.chances.size)
+}
+
+// The fewest batches that meet the limit, or else the first that pass the most that was sold.
+spec fn is_need(recipe: Recipe, estimate: Demand?, limit: Limit?, batches: Int) -> Bool {
+  known = estimate else return batches == 0
+  percent = limit else return batches == 0
+  batches >= 1
+    and is_supported(recipe, estimate, batches)
+    and (known.meets(percent, batches * recipe.batch)
+      or batches * recipe.batch >= known.chances.size)
+    and every fewer in 1..batches { not known.meets(percent, fewer * recipe.batch) }
 }
 
 // The capacity, less the whole batches that she typed for the dishes with thin history.
@@ -189,6 +203,10 @@ pub fn make(book: Book, date: Date) -> Plan {
   // The estimate comes from those similar days and no others.
   claim every line in result.lines { is_estimated_from_history(line) }
 
+  claim every line in result.lines {
+    is_need(line.recipe, line.demand, line.limit, line.needed_batches)
+  }
+
   // **No mix of whole batches that fits would earn more,** and no batch of the mix loses money.
   claim is_best_mix(result.lines, room_to_share(book.capacity, result.lines))
   claim mix_portions(result.lines) <= room_to_share(book.capacity, result.lines)
@@ -275,21 +293,41 @@ fn study(book: Book, dish: Dish, date: Date) -> Line {
   claim is_honest(result) and is_estimated_from_history(result) and result.recipe == dish.recipe
   claim result.history == history.similar_days(book, dish, date) and result.limit == dish.limit
   claim result.wanted == dish.wanted.get(date) and suggestion_for(result) == 0
+  claim is_need(result.recipe, result.demand, result.limit, result.needed_batches)
 
   similar = history.similar_days(book, dish, date)
   evidence = judge(similar)
+  estimate: Demand? = if evidence == :too_thin {
+    none
+  } else {
+    demand.estimate(similar.days.map(day => day.observation))
+  }
+
+  needed_batches = need_for(dish.recipe, estimate, dish.limit)
   Line {
     recipe: dish.recipe,
     history: similar,
     evidence,
-    demand: if evidence == :too_thin {
-      none
-    } else {
-      demand.estimate(similar.days.map(day => day.observation))
-    },
+    demand: estimate,
     limit: dish.limit,
+    needed_batches,
     wanted: dish.wanted.get(date),
   }
+}
+
+// It stops at the first batch past the most that was sold, since history can't tell whether any
+// more would lower the chance.
+fn need_for(recipe: Recipe, estimate: Demand?, limit: Limit?) -> Size {
+  claim is_need(recipe, estimate, limit, result)
+
+  known = estimate else return 0
+  percent = limit else return 0
+  first_past = known.most_sold() / recipe.batch + 1
+  for batches in 1..first_past {
+    if known.sellout_percent(batches * recipe.batch) <= percent { return batches }
+  }
+
+  first_past
 }
 
 fn judge(similar: History) -> Evidence {

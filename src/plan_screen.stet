@@ -107,6 +107,10 @@ fn reasons(app: App) {
   kind = explanation.kind_of_days(line.history, app.plan_day, app.book.marks_on(app.plan_day))
   title = "Batches {line.batches()}×{line.recipe.batch} ─ {line.recipe.name} on {kind}"
   ui.panel(title, height: :fill, padding: (1, 0), () => {
+    if explanation.about_limit(line) is some(words) {
+      ui.text(words, if sellout.unmet_limit(line) is none { plain } else { alarm })
+    }
+
     ui.row(height: :fill, gap: 2, () => {
       ui.column(width: :fill, () => {
         ui.text(explanation.advice(line), if line.evidence == :enough { plain } else { caution })
