@@ -40,14 +40,23 @@ pub fn advice(line: Line) -> Text {
     sentences.push("The best day sold out at {known.most_sold()}, so demand may go higher.")
   }
 
-  if line.ideal_batches == 0 {
+  batch = line.recipe.batch
+  trial = "Try {line.suggested()} to find out more."
+  if line.reserved_batches > line.ideal_batches {
+    past: Text = if line.ideal_batches == 0 { "" } else { " past {line.ideal_batches * batch}" }
+    sentences.push(
+      "It gets {line.reserved_batches * batch} for your limit, but no batch{past} is likely to pay."
+    )
+    if line.is_trial() { sentences.push(trial) }
+  } else if line.ideal_batches == 0 {
     sentences.push("Not even one batch is likely to cover its cost.")
   } else if line.mix_batches < line.ideal_batches {
-    sentences.push("With more capacity, it would be {line.ideal_batches * line.recipe.batch}.")
+    with_room = max(line.ideal_batches, line.needed_batches) * batch
+    sentences.push("With more capacity, it would be {with_room}.")
     if line.needs_extra_batch() { sentences.push(no_room) }
   } else if line.is_trial() {
-    sentences.push("Try {line.suggested()} to find out more.")
-  } else if line.suggested() + line.recipe.batch > max_portions {
+    sentences.push(trial)
+  } else if line.suggested() + batch > max_portions {
     sentences.push("Another batch would pass the limit of {max_portions}.")
   } else if line.needs_extra_batch() {
     sentences.push(no_room)
@@ -70,5 +79,7 @@ pub fn about_limit(line: Line) -> Text? {
     "history can't tell what"
   }
 
-  "Your limit is {limit}%: {enough} would meet it."
+  var words = "Your limit is {limit}%: {enough} would meet it."
+  if line.reserved_batches < line.needed_batches { words.add(" There was no room for {needed}.") }
+  words
 }

@@ -110,3 +110,21 @@ test "history can't tell what meets a limit below the last known chance" {
   expect about_limit(line_with(best_day_sold_out, 16))
     == "Your limit is 16%: history can't tell what would meet it."
 }
+
+test "a reserved batch that doesn't pay is said not to" {
+  expect advice(line_with(usual_history, 50)) == advice(line_with(usual_history, none))
+  expect advice(line_with(usual_history, 10))
+    == "It gets 80 for your limit, but no batch past 60 is likely to pay."
+  expect advice(line_with(best_day_sold_out, 16))
+    .ends_with("no batch past 40 is likely to pay. Try 60 to find out more.")
+  expect advice(line_with([(50, 1); 5], 10))
+    == "It gets 10 for your limit, but no batch is likely to pay."
+}
+
+test "it says when there was no room for a need" {
+  expect advice(line_with(usual_history, 10, 50)) == "With more capacity, it would be 80."
+  expect about_limit(line_with(usual_history, 10, 79))
+    == "Your limit is 10%: 80 portions would meet it. There was no room for 80."
+  expect about_limit(line_with([(9999, 9999); 5], 10, 9999))
+    == "Your limit is 10%: history can't tell what would meet it. There was no room for 10000."
+}

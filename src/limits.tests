@@ -1,7 +1,9 @@
 // What a limit on selling out does to the Plan screen and the prep list.
-import ./book { Book, Limit }
-import ./driver { Driver }
-import ./fixtures { best_day_sold_out, dishes_with, usual_history, with_limits }
+import ./book { Book, Limit, Portions }
+import ./driver { Driver, down }
+import ./fixtures {
+  best_day_sold_out, dishes_with, nearly_all_sellouts, record_saturdays, usual_history, with_limits,
+}
 
 fn planning(book: Book, limits: [Limit?]) -> Driver {
   var driver = Driver.new(with_limits(book, limits))
@@ -16,7 +18,7 @@ fn saved_list(edit driver: Driver) -> Text {
 
 test "a quantity over the limit is flagged as she types, and on the list" {
   var driver = planning(dishes_with(["Chicken rice"], usual_history), [20])
-  expect driver.line_after("55", "Chicken").contains("[55_] 50%! ")
+  expect driver.line_after("55", "Chicken").contains(" 70 [55_] 50%! ")
   expect driver.press("").contains("Your limit is 20%: 70 portions would meet it.")
   expect saved_list(edit driver).lines()[2..] == [
     "[ ] Chicken rice  6 batches of 10  60 portions",
@@ -49,4 +51,63 @@ test "thin history is flagged, and the list's warnings are in menu order" {
     "A: may sell out more often than your limit of 20%",
     "B: may sell out more often than your limit of 20%",
   ]
+}
+
+fn one_dish(days: [(Portions, Portions)], limit: Limit?) -> Text {
+  var driver = planning(dishes_with(["Laksa"], days), [limit])
+  driver.line_after("", "Laksa")
+}
+
+test "a limit raises the suggestion to the fewest batches that meet it" {
+  expect one_dish(usual_history, none) == "Laksa 10 days 60 [60] 50% 5 $277"
+  expect one_dish(usual_history, 80) == "Laksa 10 days 60 [60] 50% 5 $277"
+  expect one_dish(usual_history, 50) == "Laksa 10 days 60 [60] 50% 5 $277"
+  expect one_dish(usual_history, 20) == "Laksa 10 days 70 [70] 20% 12 $292"
+  expect one_dish(usual_history, 19) == "Laksa 10 days 80 [80] 10% 20 $299"
+  expect one_dish(usual_history, 9) == "Laksa 10 days 90 [90] 0% 30 $302"
+}
+
+test "sellouts count toward the chance" {
+  days: List<(Portions, Portions)> = [(40, 40), (40, 40), (80, 35), (80, 45), (80, 55), (80, 65)]
+  expect one_dish(days, 30) == "Laksa 6 days 60 [60] 28% 10 $251"
+  expect one_dish(days, 20) == "Laksa 6 days 70 [70] 0% 18 $258"
+}
+
+test "a need stops at the first batch past the best day's sellout" {
+  expect one_dish(best_day_sold_out, none) == "Laksa 6 days 40 [40] 50% 3 $187"
+  expect one_dish(best_day_sold_out, 17) == "Laksa 6 days 50 [50] 17% 9 $204"
+  expect one_dish(best_day_sold_out, 16) == "Laksa 6 days try 60 [60] 0-17%! 18-19 $204-212"
+  expect one_dish([(50, 50); 5], 20) == "Laksa all sold out try 60 [60] 0-100%! 0-10 $250-300"
+}
+
+// Returns the suggestion and the chance for two dishes with the usual history.
+fn two_dishes(capacity: Portions, limits: [Limit?]) -> Text {
+  var driver = planning(dishes_with(["A", "B"], usual_history, capacity), limits)
+  var found = List<Text>()
+  for name in ["A", "B"] {
+    row = driver.line_after("", " {name} ")
+    [_, _, _, suggested, _, chance, ..] = row.words().list() else panic("{row} is too short")
+    expect driver.press("").contains("There was no room") == chance.ends_with("!")
+    found.push("{suggested} {chance}")
+    _ = driver.press(down)
+  }
+
+  found.join(", ")
+}
+
+test "needs are reserved in menu order, and one that doesn't fit competes like any other" {
+  expect two_dishes(120, [none, 10]) == "40 100%, 80 10%"
+  expect two_dishes(160, [10, 10]) == "80 10%, 80 10%"
+  expect two_dishes(150, [10, 10]) == "80 10%, 60 50%!"
+  expect two_dishes(80, [9, 20]) == "10 100%!, 70 20%"
+}
+
+test "an extra batch only gets the room that the reserved ones leave" {
+  has_room = each(true, false)
+  var book = dishes_with(["A", "B"], usual_history, if has_room { 130 } else { 120 })
+  record_saturdays(edit book.dishes[0], nearly_all_sellouts())
+  var driver = planning(book, [none, 20])
+  expect driver.line_after("", " A ")
+    .starts_with("A often sold out {if has_room { "try 60" } else { "50" }} ")
+  expect driver.line_after("", " B ").starts_with("B 10 days 70 ")
 }

@@ -19,10 +19,12 @@ pub data Line {
   limit: Limit?,
   // The batches that its limit calls for.
   needed_batches: Size,
+  // All of those if there was room for them, and otherwise none.
+  reserved_batches: Size = 0,
   // The batches that would earn the most if the stall had room for everything, and the dish no
   // limit.
-  ideal_batches: Size = 0,
-  // The batches that it gets in the best mix that fits the stall's capacity.
+  ideal_batches: Size,
+  // The batches that it gets in the best mix that fits the stall's capacity, with those reserved.
   mix_batches: Size = 0,
   // It gets one more, out of the room that's left over, to find out more about its demand.
   has_extra_batch: Bool = false,
@@ -136,20 +138,38 @@ spec fn earnings_of(mix: [Size], lines: [Line]) -> Int {
   range_list(0, lines.size).sum(at => earnings(lines[at].recipe, lines[at].demand, mix[at]))
 }
 
+// It's the best of those that give each dish its reserved batches.
 spec fn is_best_mix(lines: [Line], room: Int) -> Bool {
   every mix: List<Size> {
-    if is_possible(mix, lines, room) {
+    if is_possible(mix, lines, room)
+        and every at, line in lines { mix[at] >= line.reserved_batches } {
       earnings_of(mix, lines)
         <= lines.sum(line => earnings(line.recipe, line.demand, line.mix_batches))
     }
   }
 }
 
-// Each of the batches adds to what the dish is expected to earn.
-spec fn all_pay(recipe: Recipe, estimate: Demand?, batches: Int) -> Bool {
-  every count in 0..batches {
+// Each of the batches past those reserved adds to what the dish is expected to earn.
+spec fn all_pay(recipe: Recipe, estimate: Demand?, reserved: Int, batches: Int) -> Bool {
+  every count in reserved..batches {
     earnings(recipe, estimate, count + 1) > earnings(recipe, estimate, count)
   }
+}
+
+// The dish's share of the mix is its reserved batches, and then only batches that pay.
+spec fn is_justified(line: Line) -> Bool {
+  line.mix_batches >= line.reserved_batches
+    and is_supported(line.recipe, line.demand, line.mix_batches)
+    and all_pay(line.recipe, line.demand, line.reserved_batches, line.mix_batches)
+}
+
+// A need is reserved whole, or not at all.
+spec fn reserve_for(line: Line, left: Int) -> Int {
+  if line.needed_batches * line.recipe.batch <= left { line.needed_batches } else { 0 }
+}
+
+spec fn reserved_portions(lines: [Line]) -> Int {
+  lines.sum(line => line.reserved_batches * line.recipe.batch)
 }
 
 spec fn mix_portions(lines: [Line]) -> Int {
@@ -203,17 +223,23 @@ pub fn make(book: Book, date: Date) -> Plan {
   // The estimate comes from those similar days and no others.
   claim every line in result.lines { is_estimated_from_history(line) }
 
-  claim every line in result.lines {
+  // In menu order, what each limit needs is reserved if all of it fits.
+  claim every at, line in result.lines {
     is_need(line.recipe, line.demand, line.limit, line.needed_batches)
+      and line.reserved_batches == reserve_for(
+        line,
+        room_to_share(book.capacity, result.lines) - reserved_portions(result.lines[..at]),
+      )
   }
 
-  // **No mix of whole batches that fits would earn more,** and no batch of the mix loses money.
+  // **No mix of whole batches that fits, and has the reserved ones, would earn more.** No other
+  // batch of the mix loses money.
   claim is_best_mix(result.lines, room_to_share(book.capacity, result.lines))
   claim mix_portions(result.lines) <= room_to_share(book.capacity, result.lines)
-  claim every line in result.lines {
-    is_supported(line.recipe, line.demand, line.mix_batches)
-      and all_pay(line.recipe, line.demand, line.mix_batches)
-  }
+  claim every line in result.lines { is_justified(line) }
+
+  // So only a limit that she has set can put a losing batch in the mix.
+  claim every line in result.lines { line.limit is not none or line.reserved_batches == 0 }
 
   // The room that the mix leaves goes to the dishes that often sold out, in menu order.
   claim every at, line in result.lines {
@@ -226,19 +252,12 @@ pub fn make(book: Book, date: Date) -> Plan {
   }
 
   studied = book.dishes.map(dish => study(book, dish, date))
-  offers = studied.map(offer_for)
 
   // The sheet can't weigh a dish with thin history against the rest, so it takes her word for it.
   set_aside = studied.sum(line => if line.evidence == :too_thin { line.portions() } else { 0 })
   room = max(book.capacity - set_aside, 0)
-  counts = capacity.share(offers, room)
-  mix = List.filled_by(studied.size, at => Line {
-    ..studied[at],
-    ideal_batches: offers[at].profits.size - 1,
-    mix_batches: counts[at],
-  })
-
-  proof portions_add_up(mix, offers, counts)
+  reserved = with_reserves(studied, room)
+  mix = with_best_mix(reserved, room)
   lines = with_extra_batches(mix, room - mix.sum(line => line.mix_batches * line.recipe.batch))
 
   prove every at, line in lines {
@@ -251,13 +270,65 @@ pub fn make(book: Book, date: Date) -> Plan {
   }
 
   prove room == room_to_share(book.capacity, lines)
-  proof portions_add_up(lines, offers, counts)
   proof suggestions_add_up(lines)
-  proof best_offer_is_best_mix(lines, offers, counts, room)
   prove mix_portions(lines) == mix_portions(mix)
   prove is_best_mix(lines, room)
   prove mix_portions(lines) + extra_portions(lines) <= room
   Plan { date, capacity: book.capacity, lines }
+}
+
+// The lines are the first of those studied, with no change but the batches that are reserved.
+spec fn are_reserved_in_order(studied: [Line], lines: [Line], room: Int) -> Bool {
+  lines.size <= studied.size and every at, line in lines {
+    identical(line, Line { ..studied[at], reserved_batches: line.reserved_batches })
+      and line.reserved_batches == reserve_for(line, room - reserved_portions(lines[..at]))
+  }
+}
+
+fn with_reserves(studied: [Line], room: Portions) -> List<Line> {
+  claim result.size == studied.size and reserved_portions(result) <= room
+  claim are_reserved_in_order(studied, result, room)
+
+  var lines = List<Line>(), left: Int = room
+  for at, line in studied {
+    invariant lines.size == at and 0 <= left and left == room - reserved_portions(lines)
+
+    reserved_batches = if line.needed_batches * line.recipe.batch <= left {
+      line.needed_batches
+    } else {
+      0
+    }
+
+    left -= reserved_batches * line.recipe.batch
+    lines.push(Line { ..line, reserved_batches })
+  }
+
+  lines
+}
+
+// Each dish keeps its reserved batches, and the rest of the room goes to those that earn most.
+fn with_best_mix(lines: [Line], room: Portions) -> List<Line> {
+  proved require reserved_portions(lines) <= room and every line in lines {
+    is_supported(line.recipe, line.demand, line.reserved_batches)
+  }
+
+  claim result.size == lines.size and mix_portions(result) <= room and is_best_mix(result, room)
+  claim every at, line in result {
+    identical(line, Line { ..lines[at], mix_batches: line.mix_batches }) and is_justified(line)
+  }
+
+  offers = lines.map(line => offer_for(line.recipe, line.demand, line.reserved_batches))
+  counts =
+    capacity.share(offers, room - lines.sum(line => line.reserved_batches * line.recipe.batch))
+  mix = List.filled_by(lines.size, at => Line {
+    ..lines[at],
+    mix_batches: lines[at].reserved_batches + counts[at],
+  })
+
+  prove reserved_portions(mix) == reserved_portions(lines)
+  proof portions_add_up(mix, offers, counts)
+  proof best_offer_is_best_mix(mix, offers, counts, room)
+  mix
 }
 
 // The lines are the first of the mix, with no change but the extra batches that they're due.
@@ -304,6 +375,7 @@ fn study(book: Book, dish: Dish, date: Date) -> Line {
   }
 
   needed_batches = need_for(dish.recipe, estimate, dish.limit)
+  ideal_batches = offer_for(dish.recipe, estimate, 0).profits.size - 1
   Line {
     recipe: dish.recipe,
     history: similar,
@@ -311,6 +383,7 @@ fn study(book: Book, dish: Dish, date: Date) -> Line {
     demand: estimate,
     limit: dish.limit,
     needed_batches,
+    ideal_batches,
     wanted: dish.wanted.get(date),
   }
 }
@@ -336,35 +409,41 @@ fn judge(similar: History) -> Evidence {
   if similar.sellouts() * 2 > similar.days.size { :often_sold_out } else { :enough }
 }
 
-// The offer has what each number of batches earns, and ends only where the next batch wouldn't pay,
-// isn't supported by the history or could never fit.
-spec fn is_offer_for(recipe: Recipe, estimate: Demand?, offer: Offer) -> Bool {
-  next = offer.profits.size
+// The offer has what the reserved batches earn with each number of others, and ends only where the
+// next batch wouldn't pay, isn't supported by the history or could never fit.
+spec fn is_offer_for(recipe: Recipe, estimate: Demand?, reserved: Int, offer: Offer) -> Bool {
+  next = reserved + offer.profits.size
   offer.batch == recipe.batch
-    and every count, profit in offer.profits { profit == earnings(recipe, estimate, count) }
+    and every count, profit in offer.profits {
+      profit == earnings(recipe, estimate, reserved + count)
+    }
     and is_supported(recipe, estimate, next - 1)
-    and all_pay(recipe, estimate, next - 1)
+    and all_pay(recipe, estimate, reserved, next - 1)
     and (earnings(recipe, estimate, next) <= earnings(recipe, estimate, next - 1)
       or not is_supported(recipe, estimate, next)
       or next * recipe.batch > max_portions)
 }
 
-// Offers each batch that's expected to bring in more than it costs, in billionths of a cent. Each
-// is less likely to sell than the one before, so the first that doesn't pay ends the offer.
+// On top of those that are reserved, offers each batch that's expected to bring in more than it
+// costs, in billionths of a cent. Each is less likely to sell than the one before, so the first
+// that doesn't pay ends the offer.
 //
 // The offer reaches one batch past the most that was ever sold. Without that, a dish that sells out
 // would be held to its old quantity for ever, and she'd never learn its demand.
-fn offer_for(line: Line) -> Offer {
-  claim is_offer_for(line.recipe, line.demand, result)
+fn offer_for(recipe: Recipe, estimate: Demand?, reserved: Size) -> Offer {
+  proved require is_supported(recipe, estimate, reserved)
+  claim is_offer_for(recipe, estimate, reserved, result)
 
-  batch = line.recipe.batch
-  var profits: List<Int> = [0]
-  known = line.demand else return Offer { batch, profits }
-  for start in 0..=min(known.most_sold(), max_portions - batch) by batch {
-    invariant start == (profits.size - 1) * batch and start <= max_portions
-    invariant is_supported(line.recipe, line.demand, profits.size - 1)
-    invariant all_pay(line.recipe, line.demand, profits.size - 1)
-    invariant every count, profit in profits { profit == earnings(line.recipe, line.demand, count) }
+  batch = recipe.batch
+  var profits: List<Int> = [expected_earnings(recipe, estimate, reserved)]
+  known = estimate else return Offer { batch, profits }
+  for start in reserved * batch..=min(known.most_sold(), max_portions - batch) by batch {
+    invariant start == (reserved + profits.size - 1) * batch
+    invariant is_supported(recipe, estimate, reserved + profits.size - 1)
+    invariant all_pay(recipe, estimate, reserved, reserved + profits.size - 1)
+    invariant every count, profit in profits {
+      profit == earnings(recipe, estimate, reserved + count)
+    }
 
     var sales = 0
     for served in start..start + batch {
@@ -373,10 +452,18 @@ fn offer_for(line: Line) -> Offer {
       sales += known.chance_after(served)
     }
 
-    gain = sales * line.recipe.price.units - batch * certain * line.recipe.cost.units
+    gain = sales * recipe.price.units - batch * certain * recipe.cost.units
     if gain <= 0 { break }
     profits.push(profits[profits.size - 1] + gain)
   }
 
   Offer { batch, profits }
+}
+
+fn expected_earnings(recipe: Recipe, estimate: Demand?, batches: Size) -> Int {
+  claim result == earnings(recipe, estimate, batches)
+
+  known = estimate else return 0
+  prepared = batches * recipe.batch
+  known.expected_sales(prepared).high * recipe.price.units - prepared * certain * recipe.cost.units
 }

@@ -4,11 +4,10 @@ part of plan
 proof fn portions_add_up(lines: [Line], offers: [Offer], counts: [Size]) {
   require lines.size == counts.size <= offers.size
   require every at, line in lines {
-    line.mix_batches == counts[at] and line.recipe.batch == offers[at].batch
+    line.mix_batches == line.reserved_batches + counts[at] and line.recipe.batch == offers[at].batch
   }
 
-  claim lines.sum(line => line.mix_batches * line.recipe.batch)
-    == capacity.portions_of(offers, counts)
+  claim mix_portions(lines) == reserved_portions(lines) + capacity.portions_of(offers, counts)
 
   if lines.size > 0 {
     portions_add_up(lines[..lines.size - 1], offers, counts[..lines.size - 1])
@@ -25,13 +24,14 @@ proof fn suggestions_add_up(lines: [Line]) {
 proof fn best_offer_is_best_mix(lines: [Line], offers: [Offer], counts: [Size], room: Portions) {
   require lines.size == counts.size == offers.size and capacity.is_on_offer(offers, counts)
   require every at, line in lines {
-    line.mix_batches == counts[at] and is_offer_for(line.recipe, line.demand, offers[at])
+    line.mix_batches == line.reserved_batches + counts[at]
+      and is_offer_for(line.recipe, line.demand, line.reserved_batches, offers[at])
   }
 
   require every other: List<Size> {
     if other.size == offers.size
         and capacity.is_on_offer(offers, other)
-        and capacity.portions_of(offers, other) <= room {
+        and capacity.portions_of(offers, other) <= room - reserved_portions(lines) {
       capacity.profit_of(offers, other) <= capacity.profit_of(offers, counts)
     }
   }
@@ -40,7 +40,8 @@ proof fn best_offer_is_best_mix(lines: [Line], offers: [Offer], counts: [Size], 
 
   profits_add_up(lines, offers, counts)
   prove every mix: List<Size> {
-    if is_possible(mix, lines, room) {
+    if is_possible(mix, lines, room)
+        and every at, line in lines { mix[at] >= line.reserved_batches } {
       earnings_of(mix, lines) <= capacity.profit_of(offers, counts)
     }
   } by {
@@ -62,41 +63,41 @@ proof fn profits_add_up(lines: [Line], offers: [Offer], counts: [Size]) {
   }
 }
 
-// The first dishes of a mix, each with no more batches than are on offer.
-spec fn cut_back(offers: [Offer], mix: [Size], dishes: Int) -> [Size] {
-  require 0 <= dishes <= mix.size == offers.size
+// What the first dishes of a mix have on top of their reserved batches, as far as that's on offer.
+spec fn cut_back(lines: [Line], offers: [Offer], mix: [Size], dishes: Int) -> [Size] {
+  require 0 <= dishes <= mix.size and mix.size == offers.size == lines.size
   claim result.size == dishes and capacity.is_on_offer(offers, result)
 
   if dishes == 0 { return [] }
-  cut_back(offers, mix, dishes - 1) + [min(mix[dishes - 1], offers[dishes - 1].profits.size - 1)]
+  last = dishes - 1
+  on_top = max(mix[last] - lines[last].reserved_batches, 0)
+  cut_back(lines, offers, mix, last) + [min(on_top, offers[last].profits.size - 1)]
 }
 
 proof fn cutting_back_loses_nothing(lines: [Line], offers: [Offer], mix: [Size], dishes: Int) {
   require 0 <= dishes <= mix.size and mix.size == offers.size == lines.size
   require every at, line in lines {
-    is_offer_for(line.recipe, line.demand, offers[at])
+    is_offer_for(line.recipe, line.demand, line.reserved_batches, offers[at])
       and is_supported(line.recipe, line.demand, mix[at])
+      and mix[at] >= line.reserved_batches
   }
 
   require range_list(0, dishes).sum(at => mix[at] * lines[at].recipe.batch) <= max_portions
 
-  claim capacity.portions_of(offers, cut_back(offers, mix, dishes))
+  claim reserved_portions(lines[..dishes])
+      + capacity.portions_of(offers, cut_back(lines, offers, mix, dishes))
     <= range_list(0, dishes).sum(at => mix[at] * lines[at].recipe.batch)
-  claim capacity.profit_of(offers, cut_back(offers, mix, dishes))
+  claim capacity.profit_of(offers, cut_back(lines, offers, mix, dishes))
     >= range_list(0, dishes).sum(at => earnings(lines[at].recipe, lines[at].demand, mix[at]))
 
   if dishes > 0 {
     spec last = dishes - 1
+    spec most = lines[last].reserved_batches + offers[last].profits.size - 1
     cutting_back_loses_nothing(lines, offers, mix, last)
-    prove cut_back(offers, mix, dishes)[..last] == cut_back(offers, mix, last)
+    prove cut_back(lines, offers, mix, dishes)[..last] == cut_back(lines, offers, mix, last)
     prove mix[last] * lines[last].recipe.batch <= max_portions
-    if mix[last] >= offers[last].profits.size {
-      more_earns_no_more(
-        lines[last].recipe,
-        lines[last].demand,
-        offers[last].profits.size - 1,
-        mix[last],
-      )
+    if mix[last] > most {
+      more_earns_no_more(lines[last].recipe, lines[last].demand, most, mix[last])
     }
   }
 }
