@@ -32,7 +32,16 @@ pub data Line {
   wanted: Portions?,
 }
 
-pub data Plan { date: Date, capacity: Portions, lines: List<Line> }
+pub data Plan {
+  date: Date,
+  capacity: Portions,
+  lines: List<Line>,
+  // How many dollars more the best mix would earn without the limits. It's none if there are none.
+  limits_cost: Int?,
+}
+
+// Earnings are in billionths of a cent.
+const dollar = 100 * certain
 
 pub fn Line.suggested_batches(self) -> Size {
   @mix_batches + if @has_extra_batch { 1 } else { 0 }
@@ -143,10 +152,25 @@ spec fn is_best_mix(lines: [Line], room: Int) -> Bool {
   every mix: List<Size> {
     if is_possible(mix, lines, room)
         and every at, line in lines { mix[at] >= line.reserved_batches } {
-      earnings_of(mix, lines)
-        <= lines.sum(line => earnings(line.recipe, line.demand, line.mix_batches))
+      earnings_of(mix, lines) <= mix_earnings(lines)
     }
   }
+}
+
+spec fn mix_earnings(lines: [Line]) -> Int {
+  lines.sum(line => earnings(line.recipe, line.demand, line.mix_batches))
+}
+
+// With nothing reserved, some mix would earn this much more, to the nearest dollar, and none would
+// beat that.
+spec fn is_cost_of_limits(lines: [Line], room: Int, cost: Int) -> Bool {
+  unlimited = mix_earnings(lines) + cost * dollar
+  every mix: List<Size> {
+    if is_possible(mix, lines, room) { earnings_of(mix, lines) < unlimited + dollar / 2 }
+  }
+    and any mix: List<Size> {
+      is_possible(mix, lines, room) and earnings_of(mix, lines) >= unlimited - dollar / 2
+    }
 }
 
 // Each of the batches past those reserved adds to what the dish is expected to earn.
@@ -251,6 +275,11 @@ pub fn make(book: Book, date: Date) -> Plan {
     )
   }
 
+  claim (result.limits_cost is none) == every dish in book.dishes { dish.limit is none }
+  claim if result.limits_cost is some(cost) {
+    cost >= 0 and is_cost_of_limits(result.lines, room_to_share(book.capacity, result.lines), cost)
+  }
+
   studied = book.dishes.map(dish => study(book, dish, date))
 
   // The sheet can't weigh a dish with thin history against the rest, so it takes her word for it.
@@ -274,7 +303,29 @@ pub fn make(book: Book, date: Date) -> Plan {
   prove mix_portions(lines) == mix_portions(mix)
   prove is_best_mix(lines, room)
   prove mix_portions(lines) + extra_portions(lines) <= room
-  Plan { date, capacity: book.capacity, lines }
+  has_limits = book.dishes.any(dish => dish.limit is not none)
+  limits_cost: Int? = if has_limits { cost_of_limits(lines, room) } else { none }
+  Plan { date, capacity: book.capacity, lines, limits_cost }
+}
+
+fn cost_of_limits(lines: [Line], room: Portions) -> Int {
+  proved require mix_portions(lines) <= room
+    and every line in lines { is_supported(line.recipe, line.demand, line.mix_batches) }
+  claim result >= 0 and is_cost_of_limits(lines, room, result)
+
+  unlimited = with_best_mix(lines.map(line => Line { ..line, reserved_batches: 0 }), room)
+  (total_earnings(unlimited) - total_earnings(lines) + dollar / 2).floor_div(dollar)
+}
+
+fn total_earnings(lines: [Line]) -> Int {
+  claim result == mix_earnings(lines)
+
+  var total = 0
+  for line in lines {
+    total += expected_earnings(line.recipe, line.demand, line.mix_batches)
+  }
+
+  total
 }
 
 // The lines are the first of those studied, with no change but the batches that are reserved.

@@ -1,5 +1,6 @@
 // The Plan screen, where she tries out tomorrow's quantities.
 import extra/term_ui as ui
+import extra/tui { Run }
 import ./app { App }
 import ./demand_chart
 import ./explanation
@@ -86,13 +87,20 @@ fn sellout_cell(line: Line) {
 fn totals(day: Plan) {
   excess = day.portions() - day.capacity
   unknown = day.lines.count(line => forecast.of_line(line) is none)
-  ui.row(gap: 2, () => {
-    ui.label("{day.portions()} of {day.capacity} portions", strong)
-    if excess > 0 { ui.label("{excess} over capacity", alarm) }
-    if unknown > 0 {
-      ui.label("No forecast for {unknown.with_noun("dish", "dishes")}", caution)
-    }
-  })
+  var runs: List<Run> = [Run { text: "{day.portions()} of {day.capacity} portions", style: strong }]
+  if excess > 0 {
+    runs.push(Run { text: "  {excess} over capacity", style: alarm })
+  }
+
+  if day.limits_cost is some(cost) { runs.push(Run { text: "  Limits cost ${cost}" }) }
+  if unknown > 0 {
+    runs.push(Run {
+      text: "  No forecast for {unknown.with_noun("dish", "dishes")}",
+      style: caution,
+    })
+  }
+
+  ui.styled_text(runs)
 
   total = forecast.of_plan(day) else return ui.text("Likely waste ?   Takings ?   Profit ?", strong)
   ui.text(
