@@ -18,7 +18,7 @@ DISHES = 20
 DAYS = 3650
 
 
-def write_sheet(folder, capacity, batch, most):
+def write_sheet(folder, capacity, batch, most, limit):
     rng = random.Random(1)
     today = datetime.datetime.now(datetime.timezone.utc).date()
     dates = [str(today - datetime.timedelta(days=ago)) for ago in range(1, DAYS + 1)]
@@ -33,13 +33,16 @@ def write_sheet(folder, capacity, batch, most):
         }
         for number in range(DISHES)
     ]
+    if limit:
+        for dish in dishes:
+            dish["limit"] = limit
     folder.mkdir()
     (folder / "sheet.json").write_text(json.dumps({"capacity": capacity, "dishes": dishes}))
 
 
-def check(name, capacity, batch, most):
+def check(name, capacity, batch, most, limit=None):
     folder = pathlib.Path(name)
-    write_sheet(folder, capacity, batch, most)
+    write_sheet(folder, capacity, batch, most, limit)
     keyboard, terminal = pty.openpty()
     fcntl.ioctl(terminal, termios.TIOCSWINSZ, struct.pack("4H", 24, 80, 0, 0))
     program = subprocess.Popen(
@@ -58,7 +61,10 @@ def check(name, capacity, batch, most):
     try:
         press(b"", b"Prepared")
         press(b"77\r", b" of 77")
-        press(b"p", b"Suggest")
+        press(b"m", b" of 30")
+        press(b"l", b"Percent")
+        press(b"\x1b", b"999.99")
+        press(b"p", b"Limits cost" if limit else b"Suggest")
         press(b"s", b"Saved")
         press(b"7", b"7_")
         os.write(keyboard, b"q")
@@ -78,9 +84,14 @@ def check(name, capacity, batch, most):
     assert len(portions) == DISHES and all(count % batch == 0 for count in portions), portions
     assert sum(portions) == capacity // batch * batch, portions
 
+    # Half of the days sold out, so no quantity is known to meet a limit of 1%.
+    assert text.count("may sell out") == (DISHES if limit else 0), text
+
     saved = json.loads((folder / "sheet.json").read_text())
     assert sum(len(dish["entries"]) for dish in saved["dishes"]) == DISHES * DAYS + 1
 
 
 check("busy", capacity=1005, batch=10, most=200)
 check("largest", capacity=9999, batch=1, most=9999)
+check("reserved", capacity=9999, batch=1, most=4000, limit=1)
+check("no_room", capacity=9999, batch=1, most=9999, limit=1)
