@@ -69,17 +69,18 @@ pub fn advice(line: Line) -> Text {
   "{line.history.sellouts()} of {count} days sold out.\n{reasons}"
 }
 
-// Returns none if the dish has no limit.
+// Returns none if the dish has no limit. This has to fit one row of the panel at 80 columns, or
+// with a long menu it would cut off the advice.
 pub fn about_limit(line: Line) -> Text? {
   limit = try line.limit
   needed = line.needed_batches * line.recipe.batch
   enough: Text = if line.demand is some(known) and known.sellout_percent(needed) <= limit {
-    needed.with_noun("portion", "portions")
+    "{needed.with_noun("portion", "portions")} would meet it"
   } else {
-    "history can't tell what"
+    "history can't tell what meets it"
   }
 
-  var words = "Your limit is {limit}%: {enough} would meet it."
+  var words = "Limit {limit}%: {enough}."
   if line.reserved_batches < line.needed_batches { words.add(" There was no room for {needed}.") }
   words
 }

@@ -98,17 +98,16 @@ test "it gives the fewest portions that meet a limit, in whole batches" {
   expect about_limit(line_with(usual_history, none)) is none
   for (limit, portions) in [(99, 50), (80, 50), (79, 60), (20, 70), (19, 80), (1, 90)] {
     expect about_limit(line_with(usual_history, Limit(limit)))
-      == "Your limit is {limit}%: {portions} portions would meet it."
+      == "Limit {limit}%: {portions} portions would meet it."
   }
 
-  expect about_limit(line_with([(50, 0); 5], 1)) == "Your limit is 1%: 10 portions would meet it."
+  expect about_limit(line_with([(50, 0); 5], 1)) == "Limit 1%: 10 portions would meet it."
 }
 
 test "history can't tell what meets a limit below the last known chance" {
-  expect about_limit(line_with(best_day_sold_out, 17))
-    == "Your limit is 17%: 50 portions would meet it."
+  expect about_limit(line_with(best_day_sold_out, 17)) == "Limit 17%: 50 portions would meet it."
   expect about_limit(line_with(best_day_sold_out, 16))
-    == "Your limit is 16%: history can't tell what would meet it."
+    == "Limit 16%: history can't tell what meets it."
 }
 
 test "a reserved batch that doesn't pay is said not to" {
@@ -124,7 +123,7 @@ test "a reserved batch that doesn't pay is said not to" {
 test "it says when there was no room for a need" {
   expect advice(line_with(usual_history, 10, 50)) == "With more capacity, it would be 80."
   expect about_limit(line_with(usual_history, 10, 79))
-    == "Your limit is 10%: 80 portions would meet it. There was no room for 80."
+    == "Limit 10%: 80 portions would meet it. There was no room for 80."
   expect about_limit(line_with([(9999, 9999); 5], 10, 9999))
-    == "Your limit is 10%: history can't tell what would meet it. There was no room for 10000."
+    == "Limit 10%: history can't tell what meets it. There was no room for 10000."
 }

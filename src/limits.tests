@@ -25,7 +25,7 @@ fn saved_list(edit driver: Driver) -> Text {
 test "a quantity over the limit is flagged as she types, and on the list" {
   var driver = planning(dishes_with(["Chicken rice"], usual_history), [20])
   expect driver.line_after("55", "Chicken").contains(" 70 [55_] 50%! ")
-  expect driver.press("").contains("Your limit is 20%: 70 portions would meet it.")
+  expect driver.press("").contains("Limit 20%: 70 portions would meet it.")
   expect limits_cost(edit driver) == "$5"
   expect saved_list(edit driver).lines()[2..] == [
     "[ ] Chicken rice  6 batches of 10  60 portions",
@@ -51,7 +51,7 @@ test "thin history is flagged, and the list's warnings are in menu order" {
   var book = dishes_with(["A", "B"], usual_history, 100)
   book.dishes[0].entries.clear()
   var driver = planning(book, [20, 20])
-  expect driver.press("").contains("Your limit is 20%: history can't tell what would meet it.")
+  expect driver.press("").contains("Limit 20%: history can't tell what meets it.")
   expect driver.line_after("35\r", " A ") == "A too thin - 40 ?! ? ?"
   expect driver.line_after("", " B ") == "B 10 days 60 [60] 50%! 5 $277"
   expect limits_cost(edit driver) == "$0"
