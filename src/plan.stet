@@ -187,9 +187,15 @@ spec fn is_justified(line: Line) -> Bool {
     and all_pay(line.recipe, line.demand, line.reserved_batches, line.mix_batches)
 }
 
-// A need is reserved whole, or not at all.
-spec fn reserve_for(line: Line, left: Int) -> Int {
-  if line.needed_batches * line.recipe.batch <= left { line.needed_batches } else { 0 }
+// A need is reserved whole if it fits what those above it have left, and otherwise not at all.
+spec fn are_reserved_in_order(lines: [Line], room: Int) -> Bool {
+  every at, line in lines {
+    if reserved_portions(lines[..at]) + line.needed_batches * line.recipe.batch <= room {
+      line.reserved_batches == line.needed_batches
+    } else {
+      line.reserved_batches == 0
+    }
+  }
 }
 
 spec fn reserved_portions(lines: [Line]) -> Int {
@@ -248,12 +254,9 @@ pub fn make(book: Book, date: Date) -> Plan {
   claim every line in result.lines { is_estimated_from_history(line) }
 
   // In menu order, what each limit needs is reserved if all of it fits.
-  claim every at, line in result.lines {
+  claim are_reserved_in_order(result.lines, room_to_share(book.capacity, result.lines))
+  claim every line in result.lines {
     is_need(line.recipe, line.demand, line.limit, line.needed_batches)
-      and line.reserved_batches == reserve_for(
-        line,
-        room_to_share(book.capacity, result.lines) - reserved_portions(result.lines[..at]),
-      )
   }
 
   // **No mix of whole batches that fits, and has the reserved ones, would earn more.** No other
@@ -301,8 +304,14 @@ pub fn make(book: Book, date: Date) -> Plan {
   prove room == room_to_share(book.capacity, lines)
   proof suggestions_add_up(lines)
   prove mix_portions(lines) == mix_portions(mix)
-  prove is_best_mix(lines, room)
+  proof best_mix_stays_best(mix, lines, room)
+  proof reserves_stay_in_order(reserved, lines, room)
   prove mix_portions(lines) + extra_portions(lines) <= room
+  prove every at, line in lines {
+    line.has_extra_batch
+      == is_due_extra_batch(line, room - mix_portions(lines) - extra_portions(lines[..at]))
+  }
+
   has_limits = book.dishes.any(dish => dish.limit is not none)
   limits_cost: Int? = if has_limits { cost_of_limits(lines, room) } else { none }
   Plan { date, capacity: book.capacity, lines, limits_cost }
@@ -314,6 +323,15 @@ fn cost_of_limits(lines: [Line], room: Portions) -> Int {
   claim result >= 0 and is_cost_of_limits(lines, room, result)
 
   unlimited = with_best_mix(lines.map(line => Line { ..line, reserved_batches: 0 }), room)
+
+  proof mix_carries_over(lines, unlimited, room)
+  proof mix_carries_over(unlimited, lines, room)
+  prove every mix: List<Size> {
+    if is_possible(mix, lines, room) { earnings_of(mix, lines) <= mix_earnings(unlimited) }
+  } by {
+    mix_is_judged_alike(unlimited, lines, mix, room)
+  }
+
   (total_earnings(unlimited) - total_earnings(lines) + dollar / 2).floor_div(dollar)
 }
 
@@ -328,17 +346,12 @@ fn total_earnings(lines: [Line]) -> Int {
   total
 }
 
-// The lines are the first of those studied, with no change but the batches that are reserved.
-spec fn are_reserved_in_order(studied: [Line], lines: [Line], room: Int) -> Bool {
-  lines.size <= studied.size and every at, line in lines {
-    identical(line, Line { ..studied[at], reserved_batches: line.reserved_batches })
-      and line.reserved_batches == reserve_for(line, room - reserved_portions(lines[..at]))
-  }
-}
-
 fn with_reserves(studied: [Line], room: Portions) -> List<Line> {
   claim result.size == studied.size and reserved_portions(result) <= room
-  claim are_reserved_in_order(studied, result, room)
+  claim are_reserved_in_order(result, room)
+  claim every at, line in result {
+    identical(line, Line { ..studied[at], reserved_batches: line.reserved_batches })
+  }
 
   var lines = List<Line>(), left: Int = room
   for at, line in studied {

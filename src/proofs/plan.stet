@@ -118,3 +118,73 @@ proof fn more_earns_no_more(recipe: Recipe, estimate: Demand?, best: Int, batche
     )
   }
 }
+
+spec fn are_same_dishes(before: [Line], after: [Line]) -> Bool {
+  before.size == after.size and every at, line in after {
+    identical(line.recipe, before[at].recipe) and identical(line.demand, before[at].demand)
+  }
+}
+
+// Whether a mix fits, and what it earns, depend only on the recipes and the estimates.
+proof fn mix_is_judged_alike(before: [Line], after: [Line], mix: [Size], room: Int) {
+  require are_same_dishes(before, after) and is_possible(mix, after, room)
+  claim is_possible(mix, before, room) and earnings_of(mix, before) == earnings_of(mix, after)
+}
+
+proof fn best_mix_stays_best(before: [Line], after: [Line], room: Int) {
+  require are_same_dishes(before, after) and is_best_mix(before, room)
+  require every at, line in after {
+    line.mix_batches == before[at].mix_batches
+      and line.reserved_batches == before[at].reserved_batches
+  }
+
+  claim is_best_mix(after, room)
+
+  prove mix_earnings(after) == mix_earnings(before)
+  prove every mix: List<Size> {
+    if is_possible(mix, after, room)
+        and every at, line in after { mix[at] >= line.reserved_batches } {
+      earnings_of(mix, after) <= mix_earnings(before)
+    }
+  } by {
+    mix_is_judged_alike(before, after, mix, room)
+  }
+}
+
+proof fn own_mix_adds_up(lines: [Line], mix: [Size], dishes: Int) {
+  require 0 <= dishes <= lines.size == mix.size
+  require every at, line in lines { mix[at] == line.mix_batches }
+  claim range_list(0, dishes).sum(at => mix[at] * lines[at].recipe.batch)
+    == mix_portions(lines[..dishes])
+  claim range_list(0, dishes).sum(at => earnings(lines[at].recipe, lines[at].demand, mix[at]))
+    == mix_earnings(lines[..dishes])
+
+  if dishes > 0 { own_mix_adds_up(lines, mix, dishes - 1) }
+}
+
+// The mix of one plan is a possible mix for another plan of the same dishes, and earns the same.
+proof fn mix_carries_over(from: [Line], to: [Line], room: Int) {
+  require are_same_dishes(to, from) and mix_portions(from) <= room
+  require every line in from { is_supported(line.recipe, line.demand, line.mix_batches) }
+
+  spec mix = from.map(line => line.mix_batches)
+  claim is_possible(mix, to, room) and earnings_of(mix, to) == mix_earnings(from)
+
+  own_mix_adds_up(from, mix, from.size)
+  mix_is_judged_alike(to, from, mix, room)
+}
+
+proof fn reserves_stay_in_order(before: [Line], after: [Line], room: Int) {
+  require are_reserved_in_order(before, room) and before.size == after.size
+  require every at, line in after {
+    line.recipe.batch == before[at].recipe.batch
+      and line.needed_batches == before[at].needed_batches
+      and line.reserved_batches == before[at].reserved_batches
+  }
+
+  claim are_reserved_in_order(after, room)
+
+  prove every at in 0..after.size {
+    reserved_portions(after[..at]) == reserved_portions(before[..at])
+  }
+}
