@@ -151,17 +151,6 @@ proof fn best_mix_stays_best(before: [Line], after: [Line], room: Int) {
   }
 }
 
-proof fn own_mix_adds_up(lines: [Line], mix: [Size], dishes: Int) {
-  require 0 <= dishes <= lines.size == mix.size
-  require every at, line in lines { mix[at] == line.mix_batches }
-  claim range_list(0, dishes).sum(at => mix[at] * lines[at].recipe.batch)
-    == mix_portions(lines[..dishes])
-  claim range_list(0, dishes).sum(at => earnings(lines[at].recipe, lines[at].demand, mix[at]))
-    == mix_earnings(lines[..dishes])
-
-  if dishes > 0 { own_mix_adds_up(lines, mix, dishes - 1) }
-}
-
 // The mix of one plan is a possible mix for another plan of the same dishes, and earns the same.
 proof fn mix_carries_over(from: [Line], to: [Line], room: Int) {
   require are_same_dishes(to, from) and mix_portions(from) <= room
@@ -170,7 +159,6 @@ proof fn mix_carries_over(from: [Line], to: [Line], room: Int) {
   spec mix = from.map(line => line.mix_batches)
   claim is_possible(mix, to, room) and earnings_of(mix, to) == mix_earnings(from)
 
-  own_mix_adds_up(from, mix, from.size)
   mix_is_judged_alike(to, from, mix, room)
 }
 
@@ -183,8 +171,4 @@ proof fn reserves_stay_in_order(before: [Line], after: [Line], room: Int) {
   }
 
   claim are_reserved_in_order(after, room)
-
-  prove every at in 0..after.size {
-    reserved_portions(after[..at]) == reserved_portions(before[..at])
-  }
 }
