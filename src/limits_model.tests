@@ -90,6 +90,17 @@ test "the mix and its cost agree with a search of every mix" (trades: [Trade; 3]
   }
 }
 
+test "the advice owns up exactly when the mix has a batch that doesn't pay" (
+  trades: [Trade; 3],
+  room: Small,
+) {
+  for line in plan.make(stall(trades, room), saturday).lines {
+    portions = line.mix_batches * line.recipe.batch
+    last_pays = portions == 0 or earned(line, portions) > earned(line, portions - line.recipe.batch)
+    expect explanation.advice(line).contains("for your limit, but no batch") == not last_pays
+  }
+}
+
 // A stall with no capacity starts in a dialog, which Escape closes.
 fn planning(book: Book) -> Driver {
   var driver = Driver.new(book)
