@@ -1,7 +1,8 @@
 # Notes
 
 ## Open questions about the spec
-None.
+- **Should a need that can't meet its limit be reserved ahead of one that can?** It is, by menu order alone. So a dish that always sold out can take the room that a later dish needs, and then both show "!".
+- **Should "Limits cost" ignore the room that's set aside for a dish with thin history?** The ticket counts earnings "without typed quantities". That's taken to mean that they earn nothing, but both mixes still share the room that's left. So typing for such a dish can change the cost.
 
 ## Rules that must always hold
 1. A sold-out day means that demand was at least that high. It's never taken for the whole demand.
