@@ -43,10 +43,9 @@ pub fn advice(line: Line) -> Text {
   batch = line.recipe.batch
   trial = "Try {line.suggested()} to find out more."
   if line.reserved_batches > line.ideal_batches {
-    past: Text = if line.ideal_batches == 0 { "" } else { " past {line.ideal_batches * batch}" }
-    sentences.push(
-      "It gets {line.reserved_batches * batch} for your limit, but no batch{past} is likely to pay."
-    )
+    paying = line.ideal_batches * batch
+    losing: Text = if paying == 0 { "Its batches" } else { "Batches past {paying}" }
+    sentences.push("{losing} are for your limit, at a likely loss.")
     if line.is_trial() { sentences.push(trial) }
   } else if line.ideal_batches == 0 {
     sentences.push("Not even one batch is likely to cover its cost.")

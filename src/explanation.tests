@@ -113,11 +113,10 @@ test "history can't tell what meets a limit below the last known chance" {
 test "a reserved batch that doesn't pay is said not to" {
   expect advice(line_with(usual_history, 50)) == advice(line_with(usual_history, none))
   expect advice(line_with(usual_history, 10))
-    == "It gets 80 for your limit, but no batch past 60 is likely to pay."
+    == "Batches past 60 are for your limit, at a likely loss."
   expect advice(line_with(best_day_sold_out, 16))
-    .ends_with("no batch past 40 is likely to pay. Try 60 to find out more.")
-  expect advice(line_with([(50, 1); 5], 10))
-    == "It gets 10 for your limit, but no batch is likely to pay."
+    .ends_with("Batches past 40 are for your limit, at a likely loss. Try 60 to find out more.")
+  expect advice(line_with([(50, 1); 5], 10)) == "Its batches are for your limit, at a likely loss."
 }
 
 test "it says when there was no room for a need" {

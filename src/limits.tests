@@ -141,3 +141,19 @@ test "the largest cost is shown in full, beside the other totals" {
   screen = driver.press("9999\r10").words().list().join(" ")
   expect screen.contains("9971 over capacity Limits cost $9979900 No forecast for 1 dish")
 }
+
+test "the longest advice fits under a limit, even if the totals take an extra row" {
+  days: List<(Portions, Portions)> = [
+    (9000, 9000),
+    (1000, 1000),
+    (1000, 1000),
+    (9000, 2000),
+    (9000, 3000),
+  ]
+  var book = dishes_with(["A", "B", "C", "D", "E", "F"], days, 9999)
+  book.dishes[0].recipe = Recipe { name: "A", cost: 450, price: 500, batch: 10 }
+  var driver = planning(book, [10])
+  screen = driver.press("")
+  expect not screen.lines()[12].contains("Batches") and screen.contains("Limit 10%")
+  expect screen.contains("3 of 5 days sold out.") and screen.contains("Try 9010 to find out more.")
+}

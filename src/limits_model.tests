@@ -97,7 +97,7 @@ test "the advice owns up exactly when the mix has a batch that doesn't pay" (
   for line in plan.make(stall(trades, room), saturday).lines {
     portions = line.mix_batches * line.recipe.batch
     last_pays = portions == 0 or earned(line, portions) > earned(line, portions - line.recipe.batch)
-    expect explanation.advice(line).contains("for your limit, but no batch") == not last_pays
+    expect explanation.advice(line).contains("at a likely loss") == not last_pays
   }
 }
 

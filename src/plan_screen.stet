@@ -123,8 +123,9 @@ fn reasons(app: App) {
       ui.column(width: :fill, () => {
         ui.text(explanation.advice(line), if line.evidence == :enough { plain } else { caution })
         if not line.history.days.is_empty() {
-          // If the panel is short, it's these that are cut off, and not the advice.
-          ui.column(height: :fill, () => {
+          // If the panel is short, it's these that are cut off, and not the advice. A column would
+          // keep one row for them.
+          ui.with_size((_, _) => {
             ui.text(
               "Sold, latest first (+ sold out):\n{explanation.past_sales(line.history)}",
               muted,
