@@ -1,8 +1,8 @@
 # Notes
 
 ## Open questions about the spec
-- **Should a need that can't meet its limit be reserved ahead of one that can?** It is, by menu order alone. So a dish that always sold out can take the room that a later dish needs, and then both show "!".
-- **Should "Limits cost" ignore the room that's set aside for a dish with thin history?** The ticket counts earnings "without typed quantities". That's taken to mean that they earn nothing, but both mixes still share the room that's left. So typing for such a dish can change the cost.
+- **What should saving a list do for a dish that has already sold more than the list has?** Filling in its Prepared would break rule 5, and sales mustn't change. So that dish keeps its figures, and the message says so. The list is still saved, and the other dishes are filled in.
+- **Should saving a list leave Prepared alone once the dish's sales are entered?** It doesn't, since saving again is to bring Prepared up to date. So 60 sold of 60 can become 60 of 80, which is no longer a sellout, or the other way round. The message says what was replaced, and `u` brings it back.
 
 ## Rules that must always hold
 1. A sold-out day means that demand was at least that high. It's never taken for the whole demand.
@@ -14,6 +14,8 @@
 7. After the date changes, nothing that I begin to type reaches any day until I've answered the question.
 8. A stray key inside a figure never turns it into another figure.
 9. Every limit on a dish's chance of selling out is either met by the estimate, or flagged on both Plan and the prep list.
+10. Saving a list changes no other day's figures, and no sales.
+11. One `u` takes back all that one save filled in.
 
 ## Other rules
 - The capacity is one number: the most portions that the stall can prepare in a day, over all of its dishes.
@@ -23,8 +25,8 @@
 - A quantity that's typed for a dish with too little history is set aside before the capacity is shared. One for any other dish, even 0, doesn't move the other suggestions.
 - A dish's chance of selling out is the estimate's chance that the last portion of its whole batches sells, rounded up to a whole percent. Past the most that a similar day sold, it's a range from 0 to the last known chance, or 0% if the curve has ended. It's "-" if nothing is to be prepared, and otherwise "?" if history is too thin.
 - A dish's limit is a whole percent from 1 to 99, or none. It's met only if the chance, or the top of its range, is within it, so "-" and "?" never meet one. A limit never blocks saving a list.
-- A dish with a limit and an estimate needs the fewest batches, at least one, that meet it, but no more than the first that passes the most that a similar day sold. In menu order, each need is reserved if all of it fits what's left of the room to share. Otherwise the dish competes as if it had no limit. The best mix gives each dish at least its reserved batches, which needn't pay.
-- What limits cost is how much more the best mix without them would earn in the same room, to the nearest dollar. Extra batches and typed quantities earn nothing in it.
+- A dish with a limit and an estimate needs the fewest batches, at least one, that meet it, but no more than the first that passes the most that a similar day sold. In menu order, each need is reserved if all of it fits what's left of the room to share, even one that can't meet its limit. Otherwise the dish competes as if it had no limit. The best mix gives each dish at least its reserved batches, which needn't pay.
+- What limits cost is how much more the best mix without them would earn in the same room, to the nearest dollar. Extra batches and typed quantities earn nothing in it, and both mixes share the room that's left after what's typed for dishes with thin history.
 - Menu counts a dish's sellouts over its latest 30 days of any kind, up to and including today, on which the stall was open, some was prepared and the sales were entered.
 - A dish often sold out if it has five or more similar days, and more than half but not all of them sold out. Once the best mix is chosen, each such dish, in menu order, gets one batch more if that fits the room that's left to share, even if it isn't expected to pay. It gets none if its suggestion is nothing, or is already more than the most that it sold on a similar day.
 - Portions go up to 9,999, and a cost or a price up to $999.99. Two dishes can't have the same name.
@@ -34,13 +36,16 @@
 - If the sheet's save fails, the screen says NOT SAVED and the save is tried again every few seconds. If it still fails at the end, the sheet is printed.
 - If a prep list's save fails, the screen says so, and any earlier list for that day stays until she saves again. At the end, each day whose latest list wasn't saved is named.
 - If anything is unsaved at the end, the exit code is 1, unless a signal stopped the program.
-- "Today" is by the computer's time zone. Figures can't be entered for a day that hasn't come, or on a closed day. Closing a day hides its figures, and opening it again brings them back.
+- "Today" is by the computer's time zone. Figures can't be typed for a day that hasn't come, or on a closed day. Closing a day hides its figures, and opening it again brings them back.
 - The question about a new date comes at the next key or within a minute, even if the clock was set back. Neither answer changes the screen. On any screen, `t` selects the first dish, and puts Days' cursor on Prepared. An Escape that's pressed before the question is drawn only brings it up.
-- If the date changes while she's in a cell, the key that leaves it enters the figure, and may move the cursor or save the list. It doesn't also toggle a mark or step by a batch.
-- A day's entry takes the menu's cost and price when it's first made, and keeps them unless she types others. Erasing a cost or a price puts the menu's back, and erasing the portions prepared erases the entry.
+- If the date changes while she's in a cell, the key that leaves it enters the figure, and may move the cursor, or save the list and fill in Prepared. It doesn't also toggle a mark or step by a batch.
+- A day's entry takes the menu's cost and price when it's first made, by typing or by saving a list, and keeps them unless she types others. Erasing a cost or a price puts the menu's back, and erasing the portions prepared erases the entry.
 - Moving on from a cell, or pressing q, enters what was typed there. If that's refused, she stays in the cell. Escape, Ctrl-C and closing the terminal drop it.
 - Only days before the one being planned count. A day counts for a dish only if some was prepared and the sales were entered. An open day that sold none of what was prepared is real zero demand.
 - Leftovers are worth nothing, and a customer who's turned away costs only that sale. A batch that would just break even isn't in the best mix, unless it's reserved.
 - A date has one set of marks, so rain that was marked in its plan is still marked on its day until she corrects it.
 - The forecast is for the whole batches that she'd prepare, and is rounded to whole portions and dollars. The total adds up the rounded figures, and leaves out the dishes with no forecast. If those are all that's to be prepared, its waste, takings and profit are "?".
 - A prep list is refused if it's over the capacity, if its day is closed or past, or if a dish with too little history has no typed quantity. Saving again replaces that day's list, and later changes don't touch it until then.
+- Saving a list puts each dish's portions, in whole batches or 0, into its Prepared for the list's day, even if the list's file can't be written. A list that's refused fills in nothing, and nor does one that's only in the folder.
+- That replaces any Prepared that was there, whether she typed it or an earlier list did. The message names up to three such dishes with their old figures, and counts the rest.
+- Undoing a save goes back to Plan, and leaves the list's file and the quantities that she typed. A save that changes no figure adds nothing to undo.
