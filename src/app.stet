@@ -394,7 +394,9 @@ fn App.save_list(edit self) {
   }
 
   if @plan_day < @today { fail Refusal.past_day }
-  @list_to_save = prep_list.from_plan(@current_plan(), @book.marks_on(@plan_day))
+  list = prep_list.from_plan(@current_plan(), @book.marks_on(@plan_day))
+  @change((edit book) => book.fill_prepared(list.date, list.portions()))
+  @list_to_save = list
 }
 
 // Goes from prepared to sold, and on to the next dish, which is the order that she counts in.

@@ -102,6 +102,7 @@ type Edit =
   | put_figure(Few, Few, Figure, Digit?)  // The dish, the days ago, and none to erase it.
   | put_wanted(Few, Few, Digit?)          // The dish, the days ahead, and none to erase it.
   | put_mark(Bool, Few, Mark)             // On Plan, so many days ahead, or else on Days.
+  | save_list(Few)                        // The days ahead.
   | new_dish
   | rename(Few)
   | remove(Few)
@@ -159,6 +160,21 @@ fn Model.put(edit self, id: Int, ago: Int, title: Str, value: Int?) -> Bool {
   true
 }
 
+// Every dish's history is too thin, so the list has what she typed. Returns false if it's refused.
+fn Model.save_list(edit self, ago: Int) -> Bool {
+  var list = Map<Int, Int>()
+  for id in @dishes {
+    wanted = @figures.get((id, ago, "wanted")) else return false
+    list[id] = wanted.round_up(id)
+  }
+
+  if @marks.has((ago, :closed)) or list.values().sum() > 100 { return false }
+
+  // It's as if she typed each figure, so one that's below the dish's sales isn't taken.
+  for id, portions in list { _ = @put(id, ago, "prepared", portions) }
+  true
+}
+
 fn App.go_to_cell(edit self, screen: Screen, ago: Int, row: Size, figure: Figure = :prepared) {
   for action in [Action.show(screen), :reset_day, :select(row)] { @act(action) }
   while @date() > days_ago(ago) { @act(:previous_day) }
@@ -207,6 +223,11 @@ test "the book agrees with a plain table of figures, and so does undo" (edits: L
         app.go_to_cell(if is_planned { :plan } else { :days }, ago, 0)
         app.act(:toggle(mark))
         if not model.marks.swap_remove((ago, mark)) { model.marks.add((ago, mark)) }
+      }
+      :save_list(ahead) => if not model.dishes.is_empty() {
+        app.go_to_cell(:plan, -ahead, 0)
+        app.act(:save_list)
+        expect (app.list_to_save.take() is not none) == model.save_list(-ahead)
       }
       :new_dish => {
         app.fill_in(none, "New {at}", at + 4)

@@ -167,13 +167,29 @@ pub fn Dish.enter(edit self, date: Date, figure: Figure, text: Str) {
   }
 
   if figure != :prepared and not @entries.has(date) { fail Refusal.nothing_prepared }
-  before = @entries.get(date) else Entry { prepared: 0, cost: @recipe.cost, price: @recipe.price }
+  before = @entry_or_new(date)
   @entries[date] = match figure {
     :prepared => before.with_portions(parse_portions(text), before.sold)
     :sold => before.with_portions(before.prepared, parse_portions(text))
     :cost => Entry { ..before, cost: parse_price(text) }
     :price => Entry { ..before, price: parse_price(text) }
   }
+}
+
+// A dish that has already sold more than its portions keeps its figures, since no day may sell more
+// than was prepared.
+pub fn Book.fill_prepared(edit self, date: Date, portions: [Portions]) {
+  require portions.size == @dishes.size
+
+  for at, prepared in portions {
+    edit dish = @dishes[at]
+    before = dish.entry_or_new(date)
+    if (before.sold else 0) <= prepared { dish.entries[date] = Entry { ..before, prepared } }
+  }
+}
+
+fn Dish.entry_or_new(self, date: Date) -> Entry {
+  @entries.get(date) else Entry { prepared: 0, cost: @recipe.cost, price: @recipe.price }
 }
 
 // Erasing the portions prepared erases the whole entry. A cost or a price goes back to the menu's.

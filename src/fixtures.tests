@@ -52,6 +52,9 @@ pub fn with_limits(take book: Book, limits: [Limit?]) -> Book {
 pub const usual_history: List<(Portions, Portions)> =
   [42, 48, 51, 55, 58, 60, 63, 67, 74, 86].map(sold => (Portions(100), Portions(sold)))
 
+// Each is suggested 60 for Saturday.
+pub fn chicken_and_duck() -> Book { dishes_with(["Chicken rice", "Duck rice"], usual_history) }
+
 pub const best_day_sold_out: List<(Portions, Portions)> = [
   (50, 50),
   (50, 32),

@@ -65,6 +65,11 @@ pub fn from_plan(day: Plan, marks: Marks) -> PrepList {
   PrepList { date: day.date, marks, capacity: day.capacity, items }
 }
 
+// Each dish's portions, in menu order.
+pub fn PrepList.portions(self) -> List<Portions> {
+  @items.map(item => Portions(item.batches * item.batch))
+}
+
 pub fn PrepList.to_text(self) -> Text {
   var rows = List<List<Text>>(), total = 0
   for item in @items {

@@ -88,7 +88,9 @@ def check(name, capacity, batch, most, limit=None):
     assert text.count("may sell out") == (DISHES if limit else 0), text
 
     saved = json.loads((folder / "sheet.json").read_text())
-    assert sum(len(dish["entries"]) for dish in saved["dishes"]) == DISHES * DAYS + 1
+    assert sum(len(dish["entries"]) for dish in saved["dishes"]) == DISHES * (DAYS + 1) + 1
+    day = prep_list.stem.removeprefix("prep-")
+    assert [dish["entries"][day]["prepared"] for dish in saved["dishes"]] == portions
 
 
 check("busy", capacity=1005, batch=10, most=200)

@@ -1,0 +1,114 @@
+// Follows a saved list into that day's Prepared.
+import time { Date }
+import ./app { App }
+import ./book { Book, Dish, Entry, Portions, Recipe }
+import ./driver { Driver, clear_field, down, right }
+import ./fixtures { chicken_and_duck, days_ago, friday, record, saturday }
+
+fn prepared_on(driver: Driver, date: Date) -> Text {
+  driver.app.book.dishes
+    .map(dish => dish.entries.get(date).map(it => "{it.prepared}") else "-")
+    .join(" ")
+}
+
+fn start_on_saturday(book: Book) -> Driver {
+  Driver { ..Driver.new(book), app: App.new(book, saturday) }
+}
+
+// Presses the keys on Friday's Plan, and then starts again on Saturday.
+fn saturday_after(book: Book, keys: Str) -> Driver {
+  var driver = Driver.new(book)
+  _ = driver.press("p{keys}")
+  start_on_saturday(driver.app.book.value)
+}
+
+test "the list's whole batches are filled in, so she enters only what she sold" {
+  var driver = saturday_after(chicken_and_duck(), "{down}65s")
+  expect prepared_on(driver, friday) == "- -"
+  expect driver.line_after("", "Chicken") == "Chicken rice [60] - 2.00 5.00"
+  expect driver.line_after("", "Duck") == "Duck rice 70 - 2.00 5.00"
+
+  expect driver.line_after("{right}60{down}52\r", "Chicken")
+    == "Chicken rice [60] 60 2.00 5.00 sold out $300.00"
+  expect driver.line_after("", "Duck") == "Duck rice 70 52 2.00 5.00 18 $260.00"
+  expect driver.line_after("", "Profit") == "Left over 18 Takings $560.00 Profit $300.00"
+}
+
+test "saving again brings Prepared up to date, and changing the plan or the marks doesn't" {
+  driver = saturday_after(chicken_and_duck(), "s80s90r")
+  expect driver.app.book.dishes[0].wanted[saturday] == 90
+  expect driver.app.book.marks_on(saturday).is_rainy and prepared_on(driver, saturday) == "80 60"
+}
+
+test "one u takes back a list that was saved twice" {
+  var driver = start_on_saturday(chicken_and_duck())
+  expect driver.line_after("p[ssd", "Chicken") == "Chicken rice [60] - 2.00 5.00"
+  expect prepared_on(driver, saturday) == "60 60"
+  expect driver.press("u").contains("Undone.") and driver.app.book.value == chicken_and_duck()
+  expect driver.press("u").contains("nothing to undo")
+}
+
+test "u leaves the quantity that s entered" {
+  var driver = Driver.new(chicken_and_duck())
+  _ = driver.press("ps75su")
+  expect prepared_on(driver, saturday) == "60 60"
+  expect driver.app.book.dishes[0].wanted[saturday] == 75
+}
+
+test "an undecided dish stops the whole list, and one with no portions gets 0" {
+  var book = chicken_and_duck()
+  book.dishes.push(Dish { recipe: Recipe { ..book.dishes[0].recipe, name: "Braised egg" } })
+  var driver = Driver.new(book)
+  expect driver.press("ps").contains("Not saved") and driver.app.book.value == book
+  expect prepared_on(saturday_after(book, "s{down}{down}0s"), saturday) == "60 60 0"
+}
+
+test "a list that's over the capacity fills in nothing" {
+  var driver = Driver.new(Book { ..chicken_and_duck(), capacity: 100 })
+  expect driver.press("p60\r60s").contains("Not saved") and prepared_on(driver, saturday) == "- -"
+}
+
+test "a day that was filled in only counts for a dish once its sales are entered" {
+  var driver = saturday_after(chicken_and_duck(), "s")
+  expect driver.line_after("{right}60m", "Chicken").ends_with(" 1 of 11")
+  expect driver.line_after("", "Duck").ends_with(" 0 of 10")
+  expect driver.press("p]]]]]]").contains("Saturday 16 Jan 2027")
+  expect driver.line_after("", "Chicken").starts_with("Chicken rice 11 days")
+  expect driver.line_after("", "Duck").starts_with("Duck rice 10 days")
+}
+
+test "she can correct Prepared on Days, which still stops at today" {
+  var driver = saturday_after(chicken_and_duck(), "s]]]]]]]s")
+  expect driver.press("55\r]").contains("hasn't come yet")
+  expect prepared_on(driver, saturday) == "55 60" and prepared_on(driver, days_ago(-8)) == "60 60"
+}
+
+test "a new entry takes the menu's cost and price, and an old one keeps its own" {
+  var book = chicken_and_duck()
+  book.dishes[1].entries[saturday] = Entry { prepared: 40, sold: 30, cost: 1, price: 9 }
+  driver = saturday_after(book, "m\r\r\r{clear_field}5.10\r\rps")
+  expect driver.app.book.dishes.map(dish => dish.entries[saturday]) == [
+    Entry { prepared: 60, cost: 2, price: 5.10 },
+    Entry { prepared: 60, sold: 30, cost: 1, price: 9 },
+  ]
+}
+
+test "a dish that has sold more than the list has keeps its figures, and the list is saved" {
+  var book = chicken_and_duck()
+  sold = each(60, 61)
+  record(edit book.dishes[0], saturday, 100, Portions(sold))
+  var driver = start_on_saturday(book)
+  _ = driver.press("p[s")
+  expect prepared_on(driver, saturday) == if sold == 60 { "60 60" } else { "100 60" }
+  expect driver.app.book.dishes[0].entries[saturday].sold == some(Portions(sold))
+  expect driver.app.list_to_save?.portions() == some([60, 60])
+}
+
+test "after midnight, s only fills in Prepared if it leaves a quantity that she had begun" {
+  has_begun = each(true, false)
+  var driver = Driver.new(chicken_and_duck())
+  _ = driver.press(if has_begun { "p75" } else { "p" })
+  driver.app.set_today(saturday)
+  expect driver.press("s").contains("It's now Saturday")
+  expect prepared_on(driver, saturday) == if has_begun { "80 60" } else { "- -" }
+}
