@@ -6,6 +6,7 @@ import ./book {
 }
 import ./plan { Plan }
 import ./prep_list { PrepList }
+import ./prepared
 
 // The text in the dialog for a dish. `index` is none for a new one.
 pub data DishForm {
@@ -395,7 +396,9 @@ fn App.save_list(edit self) {
 
   if @plan_day < @today { fail Refusal.past_day }
   list = prep_list.from_plan(@current_plan(), @book.marks_on(@plan_day))
+  before = @book
   @change((edit book) => book.fill_prepared(list.date, list.portions()))
+  @notice = prepared.report(list, before.value, @book.value)
   @list_to_save = list
 }
 

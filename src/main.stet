@@ -63,6 +63,7 @@ fn autosave(folder: Path, edit state: State) {
   storage.save(folder, state.app.book.value) catch e { state.app.save_problem = "{e}" }
 }
 
+// The notice already says that Prepared was filled in, which is so even if the file can't be saved.
 fn save_list(folder: Path, edit state: State) {
   list = state.app.list_to_save.take() else return
   name = storage.save_list(folder, list) catch e {
@@ -71,7 +72,7 @@ fn save_list(folder: Path, edit state: State) {
   }
 
   _ = state.unsaved_lists.swap_remove(list.date)
-  state.app.notice = "Saved {name} in the stall's folder."
+  state.app.notice = "Saved {name} in the stall's folder. {state.app.notice}"
 }
 
 fn today_in(local: Zone) -> Date { local.to_local(Clock.now()).date }

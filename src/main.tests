@@ -8,7 +8,7 @@ import server/scenarios {
 import tasks
 import time
 import ./book { Book }
-import ./fixtures { five_saturdays }
+import ./fixtures { chicken_and_duck, five_saturdays, saturday }
 
 fn screen(program: HostProcess) -> Text {
   var pane = tui.Pane.new(80, 24, 0)
@@ -308,6 +308,64 @@ fn start_on_friday() -> HostProcess {
 fn saved_figures() -> List<Text> {
   saved_book().dishes[0].entries
     .map((date, entry) => "{date}: {entry.sold else 0} of {entry.prepared}")
+}
+
+// Starts on Friday 8 January, with chicken rice and duck rice.
+fn start_with_history() -> HostProcess {
+  write_file("stall/sheet.json", json.encode(chicken_and_duck()))
+  move_clock(24h * -52)
+  start()
+}
+
+const saturdays_list = "stall/prep-2027-01-09.txt"
+
+fn saturdays_prepared() -> List<Int> {
+  saved_book().dishes.filter_map(dish => Int((try dish.entries.get(saturday)).prepared))
+}
+
+test "Friday's list is in Prepared when she starts again on Saturday" with scenarios {
+  scenarios.run(main, autostart: false, () => {
+    first = start_with_history()
+    press(
+      first,
+      "p\r65s",
+      "Saved prep-2027-01-09.txt in the stall's folder. Prepared was filled in.",
+    )
+    first.type_text("q")
+    expect first.wait_for_exit(10s) == 0 and saturdays_prepared() == [60, 70]
+
+    move_clock(24h)
+    press(start(), "\r60\r\r52\r", "Left over 18   Takings $560.00   Profit $300.00")
+  })
+}
+
+test "u takes Prepared back and leaves the list, which fills in nothing by itself" with scenarios {
+  scenarios.run(main, autostart: false, () => {
+    first = start_with_history()
+    press(first, "pss", "Saved prep-")
+    list = read_file(saturdays_list) else panic("there's no list")
+    press(first, "u", "Undone.")
+    first.type_text("q")
+    expect first.wait_for_exit(10s) == 0 and saved_book() == chicken_and_duck()
+
+    move_clock(24h)
+    press(start(), "", "[-]")
+    expect read_file(saturdays_list) == list and saved_book() == chicken_and_duck()
+  })
+}
+
+test "if only the list's file can't be written, Prepared is filled in, and she's told both"
+    with scenarios {
+  scenarios.run(main, autostart: false, () => {
+    write_file("{saturdays_list}/in-the-way", "")
+    program = start_with_history()
+    press(program, "ps80s", "It replaced 60 for Chicken rice.")
+    expect screen(program).contains("prep list wasn't saved") and saturdays_prepared() == [80, 60]
+    expect not screen(program).contains("Saved prep-") and not screen(program).contains("NOT SAVED")
+    program.type_text("q")
+    expect program.wait_for_exit(10s) == 1
+    expect last_words(program).trim() == "the prep list for Saturday 9 Jan 2027 wasn't saved"
+  })
 }
 
 test "the morning's figures don't replace yesterday's" with scenarios {

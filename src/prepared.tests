@@ -1,9 +1,11 @@
 // Follows a saved list into that day's Prepared.
 import time { Date }
 import ./app { App }
-import ./book { Book, Dish, Entry, Portions, Recipe }
+import ./book { Dish, Entry, Portions, Recipe }
 import ./driver { Driver, clear_field, down, right }
-import ./fixtures { chicken_and_duck, days_ago, friday, record, saturday }
+import ./fixtures {
+  chicken_and_duck, days_ago, dishes_with, friday, record, saturday, usual_history,
+}
 
 fn prepared_on(driver: Driver, date: Date) -> Text {
   driver.app.book.dishes
@@ -110,5 +112,47 @@ test "after midnight, s only fills in Prepared if it leaves a quantity that she 
   _ = driver.press(if has_begun { "p75" } else { "p" })
   driver.app.set_today(saturday)
   expect driver.press("s").contains("It's now Saturday")
+  expect driver.press("").contains("Prepared was filled in") == has_begun
   expect prepared_on(driver, saturday) == if has_begun { "80 60" } else { "- -" }
+}
+
+// The screen's words, however they're wrapped.
+fn words_after(edit driver: Driver, keys: Str) -> Text {
+  driver.press(keys).words().list().join(" ")
+}
+
+test "she's told that Prepared was filled in, and only of the figures that it replaced" {
+  var driver = start_on_saturday(chicken_and_duck())
+  expect driver.line_after("p[s", "Prepared") == "Prepared was filled in."
+  expect driver.line_after("s", "Prepared") == "Prepared was filled in."
+  expect driver.line_after("d{down}55ps", "Prepared")
+    == "Prepared was filled in. It replaced 55 for Duck rice. Press u to undo."
+  expect not driver.press("u").contains("filled in") and prepared_on(driver, saturday) == "60 55"
+  expect not driver.press("300s").contains("filled in")
+}
+
+test "she's told of a dish that kept its figures, and of a sellout that was replaced" {
+  var book = chicken_and_duck()
+  record(edit book.dishes[0], saturday, 100, 61)
+  record(edit book.dishes[1], saturday, 50, 50)
+  var driver = start_on_saturday(book)
+  expect words_after(edit driver, "p[s").contains(
+    "Prepared was filled in, except for Chicken rice, which sold more than the list has. "
+      + "It replaced 50 (sold out) for Duck rice. Press u to undo."
+  )
+}
+
+test "with a long menu, the whole message shows, and counts the dishes that it doesn't name" {
+  names = List.filled_by(20, at => "Hainanese chicken rice set {at}")
+  var book = dishes_with(names.map(name => name[..]), usual_history, 2000)
+  for at in 0..20 {
+    record(edit book.dishes[at], saturday, 100, if at < 4 { 70 } else { 50 })
+  }
+
+  var driver = start_on_saturday(book)
+  expect words_after(edit driver, "p[s").contains(
+    "except for {names[0]}, {names[1]}, {names[2]} and 1 more, which sold more than the list has. "
+      + "It replaced 100 for {names[4]}, 100 for {names[5]}, 100 for {names[6]} and 13 more. "
+      + "Press u to undo. 0-9 type"
+  )
 }

@@ -81,10 +81,12 @@ fn footer(app: App) {
   if app.save_problem is some(problem) { ui.text("NOT SAVED: {problem}", alarm) }
 
   // A dialog shows its own warning.
-  if app.warning.is_empty() or app.dialog is not none {
-    ui.label(app.notice, Style { color: :green })
-  } else {
-    ui.text(app.warning, alarm)
+  has_warning = not app.warning.is_empty() and app.dialog is none
+  if has_warning { ui.text(app.warning, alarm) }
+  if not app.notice.is_empty() {
+    ui.text(app.notice, Style { color: :green })
+  } else if not has_warning {
+    ui.label("")
   }
 
   help = match app.screen {
