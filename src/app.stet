@@ -199,8 +199,13 @@ pub fn App.act(edit self, action: Action) {
   @warning.clear()
   @notice.clear()
   before = @plan_inputs()
+
+  // A list only changes its own day's entries, which that day's plan doesn't count.
+  keeps_plan = action is :save_list and @typed.is_empty()
   @apply(action) catch refusal { @warning.add(refusal.message) }
-  if @screen == :plan and @plan_inputs() != before { @plan = Frozen.of(@current_plan()) }
+  if @screen == :plan and not keeps_plan and @plan_inputs() != before {
+    @plan = Frozen.of(@current_plan())
+  }
 }
 
 // The plan is only worked out again when one of these changes.

@@ -6,6 +6,7 @@ import ./driver { Driver, clear_field, down, right }
 import ./fixtures {
   chicken_and_duck, days_ago, dishes_with, friday, record, saturday, usual_history,
 }
+import ./plan
 
 fn prepared_on(driver: Driver, date: Date) -> Text {
   driver.app.book.dishes
@@ -114,6 +115,14 @@ test "after midnight, s only fills in Prepared if it leaves a quantity that she 
   expect driver.press("s").contains("It's now Saturday")
   expect driver.press("").contains("Prepared was filled in") == has_begun
   expect prepared_on(driver, saturday) == if has_begun { "80 60" } else { "- -" }
+}
+
+test "the plan on screen is current after a save, even if the day has sales" {
+  var book = chicken_and_duck()
+  record(edit book.dishes[0], saturday, 100, 60)
+  var driver = start_on_saturday(book)
+  _ = driver.press("p[{each("s", "75s", "su", "s]]]]]]]")}")
+  expect driver.app.plan.value == plan.make(driver.app.book.value, driver.app.plan_day)
 }
 
 // The screen's words, however they're wrapped.
