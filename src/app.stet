@@ -1,8 +1,8 @@
 // The state of the interface, and what the hawker can do to it. There are no ports here.
 import time { Date }
 import ./book {
-  Book, Figure, Mark, Portions, Recipe, Refusal, parse_batch, parse_limit, parse_name,
-  parse_portions, parse_price,
+  Book, Dish, Figure, Mark, Portions, Recipe, Refusal, is_filled_in, keeps_sales_and_other_days,
+  keeps_the_rest, parse_batch, parse_limit, parse_name, parse_portions, parse_price,
 }
 import ./plan { Plan }
 import ./prep_list { PrepList }
@@ -129,15 +129,28 @@ pub fn App.date(self) -> Date {
   if @screen == :plan { @plan_day } else { @day }
 }
 
-// Only the selected dish's entry for the day on Days, and its quantity on Plan, may differ.
-spec fn keeps_other_figures(before: App, after: Book) -> Bool {
+// The day has an entry, and nothing but its Prepared differs from what was there.
+spec fn has_only_new_prepared(before: Dish, after: Dish, date: Date) -> Bool {
+  entry = after.entries.get(date) else return false
+  earlier = before.entries.get(date) else return entry.sold is none
+  keeps_the_rest(earlier, entry, :prepared)
+}
+
+// Only the selected dish's entry for the day on Days, and its quantity on Plan, may differ. Saving
+// a list may also change the planned day's Prepared.
+spec fn keeps_other_figures(before: App, action: Action, after: Book) -> Bool {
   after.capacity == before.book.capacity
     and after.dishes.size == before.book.dishes.size
     and every at, dish in before.book.dishes {
       after.dishes[at].recipe == dish.recipe
         and after.dishes[at].limit == dish.limit
         and every date: Date {
-          (at == before.row and date == before.day)
+          (at == before.row
+              and date == before.day
+              and (action is not :save_list or before.screen != :plan))
+            or (action is :save_list
+              and date == before.plan_day
+              and has_only_new_prepared(dish, after.dishes[at], date))
             or after.dishes[at].entries.get(date) == dish.entries.get(date)
         }
         and every date: Date {
@@ -179,8 +192,9 @@ pub fn App.act(edit self, action: Action) {
     }
   }
 
-  // **No figure is lost:** but for undo and the dialogs, an action changes only the selected ones.
-  claim if action is not :undo | :confirm { keeps_other_figures(old self, @book.value) }
+  // **No figure is lost:** but for undo and the dialogs, an action changes only the selected ones,
+  // or the Prepared that a list fills in.
+  claim if action is not :undo | :confirm { keeps_other_figures(old self, action, @book.value) }
 
   // A closed day stays closed: but for undo, only a mark's key changes one, on the screen's date.
   claim every date: Date {
@@ -221,7 +235,7 @@ fn App.current_plan(self) -> Plan {
 }
 
 fn App.apply(edit self, action: Action) {
-  claim if action is not :undo | :confirm { keeps_other_figures(old self, @book.value) }
+  claim if action is not :undo | :confirm { keeps_other_figures(old self, action, @book.value) }
 
   if @is_asking() { return @answer(action) }
 
@@ -290,6 +304,10 @@ fn App.change(edit self, update: fn(edit Book) fails Refusal) {
 
 // Drops what's being typed, or else takes back the last change and shows her where that was.
 fn App.undo(edit self) {
+  claim if (old @typed).is_empty() and (old @earlier).last() is some(version) {
+    succeeds and identical(@book.value, version.book.value)
+  }
+
   if not @typed.is_empty() { return @typed.clear() }
   version = @earlier.pop() else fail Refusal.nothing_to_undo
   (@book, @screen, @row) = (version.book, version.screen, version.row)
@@ -397,6 +415,27 @@ fn App.save_list(edit self) {
   claim if @plan_day >= @today
       and prep_list.from_plan((old self).current_plan(), @book.marks_on(@plan_day)) returns list {
     succeeds and @list_to_save == some(list)
+  }
+
+  // Each dish gets the list's whole batches, and a list that's refused fills in nothing.
+  claim if succeeds {
+    @list_to_save is some(list)
+      and list.items.size == @book.dishes.size
+      and every at, item in list.items {
+        is_filled_in((old @book.dishes)[at], @book.dishes[at], list.date, item.batches * item.batch)
+      }
+  }
+
+  claim if fails { identical(self, old self) }
+
+  // **Saving a list changes no other day's figures, and no sales.**
+  claim keeps_sales_and_other_days(old @book.value, @book.value, @plan_day)
+
+  // **One undo takes back all of it,** and there's nothing more to undo if no figure changed.
+  claim if @book.value == old @book.value {
+    identical(@earlier, old @earlier)
+  } else {
+    @earlier.last() is some(version) and identical(version.book.value, old @book.value)
   }
 
   if @plan_day < @today { fail Refusal.past_day }

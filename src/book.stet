@@ -135,7 +135,7 @@ pub fn Book.toggle(edit self, date: Date, mark: Mark) {
 }
 
 // The two entries differ in this figure at most.
-spec fn keeps_the_rest(before: Entry, after: Entry, figure: Figure) -> Bool {
+pub spec fn keeps_the_rest(before: Entry, after: Entry, figure: Figure) -> Bool {
   (figure == :prepared or after.prepared == before.prepared)
     and (figure == :sold or after.sold == before.sold)
     and (figure == :cost or after.cost == before.cost)
@@ -176,10 +176,47 @@ pub fn Dish.enter(edit self, date: Date, figure: Figure, text: Str) {
   }
 }
 
+// Nothing differs but the day's entries, and their sales don't.
+pub spec fn keeps_sales_and_other_days(before: Book, after: Book, date: Date) -> Bool {
+  identical(after, Book { ..before, dishes: after.dishes })
+    and after.dishes.size == before.dishes.size
+    and every at, dish in before.dishes {
+      keeps_sales_and_other_entries(dish, after.dishes[at], date)
+    }
+}
+
+spec fn keeps_sales_and_other_entries(before: Dish, after: Dish, date: Date) -> Bool {
+  identical(after, Dish { ..before, entries: after.entries })
+    and sold_on(after, date) == sold_on(before, date)
+    and every other: Date {
+      other == date or after.entries.get(other) == before.entries.get(other)
+    }
+}
+
+spec fn sold_on(dish: Dish, date: Date) -> Portions? { (try dish.entries.get(date)).sold }
+
+// The day has these portions, unless it sold more. Only a new entry takes the menu's cost and
+// price.
+pub spec fn is_filled_in(before: Dish, after: Dish, date: Date, portions: Int) -> Bool {
+  entry = after.entries.get(date) else return false
+  if before.entries.get(date) is some(earlier) {
+    keeps_the_rest(earlier, entry, :prepared)
+      and entry.prepared
+        == if earlier.sold is some(sold) and sold > portions { earlier.prepared } else { portions }
+  } else {
+    entry.prepared == portions
+      and entry.sold is none
+      and entry.cost == before.recipe.cost
+      and entry.price == before.recipe.price
+  }
+}
+
 // A dish that has already sold more than its portions keeps its figures, since no day may sell more
 // than was prepared.
 pub fn Book.fill_prepared(edit self, date: Date, portions: [Portions]) {
   require portions.size == @dishes.size
+  claim keeps_sales_and_other_days(old self, self, date)
+  claim every at, dish in old @dishes { is_filled_in(dish, @dishes[at], date, portions[at]) }
 
   for at, prepared in portions {
     edit dish = @dishes[at]
