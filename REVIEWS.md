@@ -8,7 +8,7 @@ I found three bugs, all in entering figures, and none in the estimate, the plan 
 - Saving a list twice, after sales, after a new price and across a real midnight, undoing it, and with the list or the sheet unwritable.
 - Two dozen keys, a click and the wheel inside a figure, and odd names and prices.
 - A sheet that was cut short, doubled, foreign, linked or replaced, a stall inside another, a second copy, and a pipe.
-- Ten years of twenty dishes. A key took under 0.1 s. With thousands sold a day in batches of one, a plan took 2 to 3 s here, where README.md says 1 to 2.
+- Ten years of twenty dishes. A key took under 0.1 s, or 0.2 s with limits and batches of one. With thousands sold a day in batches of one, a plan took 2 to 3 s here, where README.md says 1 to 2.
 
 Unless given, the stall has Chicken rice and then Duck rice, each costing $2.00, selling for $5.00 and in batches of 10. "Saturday" is the day after saving a list of 60 and 70.
 
