@@ -107,6 +107,31 @@ test "a dish that has sold more than the list has keeps its figures, and the lis
   expect driver.app.list_to_save?.portions() == some([60, 60])
 }
 
+test "saving today's list neither erases a sellout nor makes one" {
+  var book = chicken_and_duck()
+  record(edit book.dishes[0], saturday, 50, 50)
+  record(edit book.dishes[1], saturday, 100, 60)
+  var driver = start_on_saturday(book)
+  message = words_after(edit driver, "p[s")
+  expect driver.app.list_to_save?.portions() == some([60, 60]) and driver.app.book.value == book
+  expect message.contains(
+    "Prepared was kept for Chicken rice, Duck rice, whose sales were already entered. 0-9 type"
+  )
+  expect driver.line_after("m", "Chicken").ends_with(" 1 of 11")
+  expect driver.line_after("", "Duck").ends_with(" 0 of 11")
+  expect driver.press("u").contains("nothing to undo")
+}
+
+test "sales of 0 keep a dish's figures too, and the other dishes are filled in" {
+  var book = chicken_and_duck()
+  record(edit book.dishes[0], saturday, 50, 0)
+  record(edit book.dishes[1], saturday, 100, none)
+  var driver = start_on_saturday(book)
+  _ = driver.press("p[s")
+  expect driver.app.book.dishes[0] == book.dishes[0] and prepared_on(driver, saturday) == "50 60"
+  expect driver.press("u").contains("Undone.") and driver.app.book.value == book
+}
+
 test "after midnight, s only fills in Prepared if it leaves a quantity that she had begun" {
   has_begun = each(true, false)
   var driver = Driver.new(chicken_and_duck())
