@@ -129,15 +129,15 @@ pub fn App.date(self) -> Date {
   if @screen == :plan { @plan_day } else { @day }
 }
 
-// The day has an entry, and nothing but its Prepared differs from what was there.
+// The day has an entry with no sales, and nothing but its Prepared differs from what was there.
 spec fn has_only_new_prepared(before: Dish, after: Dish, date: Date) -> Bool {
   entry = after.entries.get(date) else return false
   earlier = before.entries.get(date) else return entry.sold is none
-  keeps_the_rest(earlier, entry, :prepared)
+  earlier.sold is none and keeps_the_rest(earlier, entry, :prepared)
 }
 
 // Only the selected dish's entry for the day on Days, and its quantity on Plan, may differ. Saving
-// a list may also change the planned day's Prepared.
+// a list may also change the planned day's Prepared, where no sales are entered.
 spec fn keeps_other_figures(before: App, action: Action, after: Book) -> Bool {
   after.capacity == before.book.capacity
     and after.dishes.size == before.book.dishes.size
@@ -428,7 +428,7 @@ fn App.save_list(edit self) {
 
   claim if fails { identical(self, old self) }
 
-  // **Saving a list changes no other day's figures, and no sales.**
+  // **Saving a list changes no other day's figures, and none of a dish whose sales are entered.**
   claim keeps_sales_and_other_days(old @book.value, @book.value, @plan_day)
 
   // **One undo takes back all of it,** and there's nothing more to undo if no figure changed.

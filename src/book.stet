@@ -176,7 +176,7 @@ pub fn Dish.enter(edit self, date: Date, figure: Figure, text: Str) {
   }
 }
 
-// Nothing differs but the day's entries, and their sales don't.
+// Nothing differs but the day's entries that have no sales, so no sellout is made or erased.
 pub spec fn keeps_sales_and_other_days(before: Book, after: Book, date: Date) -> Bool {
   identical(after, Book { ..before, dishes: after.dishes })
     and after.dishes.size == before.dishes.size
@@ -188,8 +188,9 @@ pub spec fn keeps_sales_and_other_days(before: Book, after: Book, date: Date) ->
 spec fn keeps_sales_and_other_entries(before: Dish, after: Dish, date: Date) -> Bool {
   identical(after, Dish { ..before, entries: after.entries })
     and sold_on(after, date) == sold_on(before, date)
-    and every other: Date {
-      other == date or after.entries.get(other) == before.entries.get(other)
+    and every day: Date {
+      (day == date and sold_on(before, day) is none)
+        or after.entries.get(day) == before.entries.get(day)
     }
 }
 
