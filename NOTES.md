@@ -1,8 +1,7 @@
 # Notes
 
 ## Open questions about the spec
-- **What should saving a list do for a dish that has already sold more than the list has?** Filling in its Prepared would break rule 5, and sales mustn't change. So that dish keeps its figures, and the message says so. The list is still saved, and the other dishes are filled in.
-- **Should saving a list leave Prepared alone once the dish's sales are entered?** It doesn't, since saving again is to bring Prepared up to date. So 60 sold of 60 can become 60 of 80, which is no longer a sellout, or the other way round. The message says what was replaced, and `u` brings it back.
+None.
 
 ## Rules that must always hold
 1. A sold-out day means that demand was at least that high. It's never taken for the whole demand.
@@ -14,7 +13,7 @@
 7. After the date changes, nothing that I begin to type reaches any day until I've answered the question.
 8. A stray key inside a figure never turns it into another figure.
 9. Every limit on a dish's chance of selling out is either met by the estimate, or flagged on both Plan and the prep list.
-10. Saving a list changes no other day's figures, and no sales.
+10. Saving a list changes no other day's figures, and no figure of a dish whose sales are entered for that day, so it never makes or erases a sellout.
 11. One `u` takes back all that one save filled in.
 
 ## Other rules
@@ -48,4 +47,5 @@
 - A prep list is refused if it's over the capacity, if its day is closed or past, or if a dish with too little history has no typed quantity. Saving again replaces that day's list, and later changes don't touch it until then.
 - Saving a list puts each dish's portions, in whole batches or 0, into its Prepared for the list's day, even if the list's file can't be written. A list that's refused fills in nothing, and nor does one that's only in the folder.
 - That replaces any Prepared that was there, whether she typed it or an earlier list did. The message names up to three such dishes with their old figures, and counts the rest.
+- A dish whose sales are entered, even as 0, isn't filled in. The message names every such dish whose Prepared differs from the list.
 - Undoing a save goes back to Plan, and leaves the list's file and the quantities that she typed. A save that changes no figure adds nothing to undo.

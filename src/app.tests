@@ -170,8 +170,11 @@ fn Model.save_list(edit self, ago: Int) -> Bool {
 
   if @marks.has((ago, :closed)) or list.values().sum() > 100 { return false }
 
-  // It's as if she typed each figure, so one that's below the dish's sales isn't taken.
-  for id, portions in list { _ = @put(id, ago, "prepared", portions) }
+  // It's as if she typed each figure, for the dishes with no sales.
+  for id, portions in list {
+    if not @figures.has((id, ago, "sold")) { _ = @put(id, ago, "prepared", portions) }
+  }
+
   true
 }
 

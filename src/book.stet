@@ -196,14 +196,13 @@ spec fn keeps_sales_and_other_entries(before: Dish, after: Dish, date: Date) -> 
 
 spec fn sold_on(dish: Dish, date: Date) -> Portions? { (try dish.entries.get(date)).sold }
 
-// The day has these portions, unless it sold more. Only a new entry takes the menu's cost and
-// price.
+// The day has these portions, unless its sales were entered. Only a new entry takes the menu's cost
+// and price.
 pub spec fn is_filled_in(before: Dish, after: Dish, date: Date, portions: Int) -> Bool {
   entry = after.entries.get(date) else return false
   if before.entries.get(date) is some(earlier) {
     keeps_the_rest(earlier, entry, :prepared)
-      and entry.prepared
-        == if earlier.sold is some(sold) and sold > portions { earlier.prepared } else { portions }
+      and entry.prepared == if earlier.sold is none { portions } else { earlier.prepared }
   } else {
     entry.prepared == portions
       and entry.sold is none
@@ -212,8 +211,7 @@ pub spec fn is_filled_in(before: Dish, after: Dish, date: Date, portions: Int) -
   }
 }
 
-// A dish that has already sold more than its portions keeps its figures, since no day may sell more
-// than was prepared.
+// A dish whose sales are entered keeps its figures, since they say whether it sold out.
 pub fn Book.fill_prepared(edit self, date: Date, portions: [Portions]) {
   require portions.size == @dishes.size
   claim keeps_sales_and_other_days(old self, self, date)
@@ -222,7 +220,7 @@ pub fn Book.fill_prepared(edit self, date: Date, portions: [Portions]) {
   for at, prepared in portions {
     edit dish = @dishes[at]
     before = dish.entry_or_new(date)
-    if (before.sold else 0) <= prepared { dish.entries[date] = Entry { ..before, prepared } }
+    if before.sold is none { dish.entries[date] = Entry { ..before, prepared } }
   }
 }
 

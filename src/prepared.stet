@@ -2,7 +2,7 @@
 import ./book { Book }
 import ./prep_list { PrepList }
 
-// Any more would crowd the plan off the screen.
+// The most replaced figures to list. Any more would crowd the plan off the screen.
 const max_named_dishes = 3
 
 // The books are from just before and just after the list was filled in.
@@ -13,15 +13,16 @@ pub fn report(list: PrepList, before: Book, after: Book) -> Text {
     earlier = before.dishes[at].entries.get(list.date) else continue
     prepared = after.dishes[at].entries[list.date].prepared
     if prepared != portions { kept.push(name) }
-    if prepared != earlier.prepared {
-      sellout = if earlier.is_sold_out() { " (sold out)" } else { "" }
-      replaced.push("{earlier.prepared}{sellout} for {name}")
-    }
+    if prepared != earlier.prepared { replaced.push("{earlier.prepared} for {name}") }
   }
 
-  var text = "Prepared was filled in"
+  var text = "Prepared was "
+  if kept.size < list.items.size {
+    text.add(if kept.is_empty() { "filled in" } else { "filled in, but " })
+  }
+
   if not kept.is_empty() {
-    text.add(", except for {first_few(kept)}, which sold more than the list has")
+    text.add("kept for {kept.join(", ")}, whose sales were already entered")
   }
 
   text.add(".")

@@ -88,21 +88,19 @@ test "she can correct Prepared on Days, which still stops at today" {
 
 test "a new entry takes the menu's cost and price, and an old one keeps its own" {
   var book = chicken_and_duck()
-  book.dishes[1].entries[saturday] = Entry { prepared: 40, sold: 30, cost: 1, price: 9 }
+  book.dishes[1].entries[saturday] = Entry { prepared: 40, cost: 1, price: 9 }
   driver = saturday_after(book, "m\r\r\r{clear_field}5.10\r\rps")
-  expect driver.app.book.dishes.map(dish => dish.entries[saturday]) == [
-    Entry { prepared: 60, cost: 2, price: 5.10 },
-    Entry { prepared: 60, sold: 30, cost: 1, price: 9 },
-  ]
+  expect driver.app.book.dishes.map(dish => dish.entries[saturday])
+    == [Entry { prepared: 60, cost: 2, price: 5.10 }, Entry { prepared: 60, cost: 1, price: 9 }]
 }
 
-test "a dish that has sold more than the list has keeps its figures, and the list is saved" {
+test "whatever a dish has sold, it keeps its figures, and the list is saved" {
   var book = chicken_and_duck()
   sold = each(60, 61)
   record(edit book.dishes[0], saturday, 100, Portions(sold))
   var driver = start_on_saturday(book)
   _ = driver.press("p[s")
-  expect prepared_on(driver, saturday) == if sold == 60 { "60 60" } else { "100 60" }
+  expect prepared_on(driver, saturday) == "100 60"
   expect driver.app.book.dishes[0].entries[saturday].sold == some(Portions(sold))
   expect driver.app.list_to_save?.portions() == some([60, 60])
 }
@@ -165,28 +163,34 @@ test "she's told that Prepared was filled in, and only of the figures that it re
   expect not driver.press("300s").contains("filled in")
 }
 
-test "she's told of a dish that kept its figures, and of a sellout that was replaced" {
+test "she's told of a dish that kept its figures, if its Prepared differs from the list" {
   var book = chicken_and_duck()
-  record(edit book.dishes[0], saturday, 100, 61)
-  record(edit book.dishes[1], saturday, 50, 50)
+  differs = each(true, false)
+  record(edit book.dishes[0], saturday, if differs { 100 } else { 60 }, 60)
+  record(edit book.dishes[1], saturday, 50, none)
   var driver = start_on_saturday(book)
-  expect words_after(edit driver, "p[s").contains(
-    "Prepared was filled in, except for Chicken rice, which sold more than the list has. "
-      + "It replaced 50 (sold out) for Duck rice. Press u to undo."
-  )
+  kept = if differs {
+    ", but kept for Chicken rice, whose sales were already entered"
+  } else {
+    ""
+  }
+
+  expect words_after(edit driver, "p[s")
+    .contains("Prepared was filled in{kept}. It replaced 50 for Duck rice. Press u to undo.")
 }
 
-test "with a long menu, the whole message shows, and counts the dishes that it doesn't name" {
+test "with a long menu, the whole message shows, and names every dish that kept its figures" {
   names = List.filled_by(20, at => "Hainanese chicken rice set {at}")
   var book = dishes_with(names.map(name => name[..]), usual_history, 2000)
+  kept = each(4, 16)
   for at in 0..20 {
-    record(edit book.dishes[at], saturday, 100, if at < 4 { 70 } else { 50 })
+    record(edit book.dishes[at], saturday, 100, if at < kept { 70 } else { none })
   }
 
   var driver = start_on_saturday(book)
   expect words_after(edit driver, "p[s").contains(
-    "except for {names[0]}, {names[1]}, {names[2]} and 1 more, which sold more than the list has. "
-      + "It replaced 100 for {names[4]}, 100 for {names[5]}, 100 for {names[6]} and 13 more. "
-      + "Press u to undo. 0-9 type"
+    "kept for {names[..kept].join(", ")}, whose sales were already entered. "
+      + "It replaced 100 for {names[kept]}, 100 for {names[kept + 1]}, 100 for {names[kept + 2]} "
+      + "and {17 - kept} more. Press u to undo. 0-9 type"
   )
 }
