@@ -37,6 +37,15 @@ test "the list's whole batches are filled in, so she enters only what she sold" 
   expect driver.line_after("", "Profit") == "Left over 18 Takings $560.00 Profit $300.00"
 }
 
+test "Enter and Tab go down the sales of the dishes that a list filled in" {
+  var driver = saturday_after(chicken_and_duck(), "{down}70s")
+  key = each("\r", "\t")
+  expect driver.line_after("{right}60{key}52{key}", "Chicken")
+    == "Chicken rice [60] 60 2.00 5.00 sold out $300.00"
+  expect driver.line_after("", "Duck") == "Duck rice 70 52 2.00 5.00 18 $260.00"
+  expect driver.line_after("", "Profit") == "Left over 18 Takings $560.00 Profit $300.00"
+}
+
 test "saving again brings Prepared up to date, and changing the plan or the marks doesn't" {
   driver = saturday_after(chicken_and_duck(), "s80s90r")
   expect driver.app.book.dishes[0].wanted[saturday] == 90
