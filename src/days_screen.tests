@@ -1,5 +1,6 @@
+import ./book { Portions }
 import ./driver { Driver, delete, down, escape, left, right, up }
-import ./fixtures { days_ago, friday, record, two_dishes }
+import ./fixtures { days_ago, dishes_with, friday, record, two_dishes, usual_history }
 
 test "a day is entered with digits and Enter alone" {
   var driver = Driver.new(two_dishes())
@@ -144,4 +145,32 @@ test "an arrow with nowhere to go only matters inside a figure" {
   expect driver.line_after("60{up}\r52\r", "Laksa") == "Laksa 60 52 2.00 5.00 8 $260.00"
   expect driver.press("50{down}45").contains("[50?45_]")
   expect driver.line_after("\x7f\x7f\x7f\x7f{down}\x7f45\r", "Otah") == "Otah 45 [-] 0.50 1.50"
+}
+
+// A dish's figures at closing time, and whether its Prepared was entered before then.
+data Count { sold: u8, left_over: u8, is_filled_in: Bool }
+
+test "at closing time, typing just the missing figures puts each in its place" (
+  counts: [Count; 4],
+  uses_tab: Bool,
+) {
+  enter = if uses_tab { "\t" } else { "\r" }
+  var morning = dishes_with(["A", "B", "C", "D"], usual_history), evening = copy morning
+  var keys = if counts[0].is_filled_in { copy right } else { "" }
+  for at, count in counts {
+    prepared = Portions(Int(count.sold) + count.left_over)
+    record(edit evening.dishes[at], friday, prepared, Portions(count.sold))
+    if count.is_filled_in {
+      record(edit morning.dishes[at], friday, prepared, none)
+    } else {
+      keys.add("{prepared}{enter}")
+    }
+
+    keys.add("{count.sold}{enter}")
+  }
+
+  var driver = Driver.new(morning)
+  _ = driver.press(keys)
+  expect driver.app.book.value == evening
+  expect driver.app.row == 0 and driver.app.figure == :prepared
 }
