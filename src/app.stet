@@ -446,13 +446,15 @@ fn App.save_list(edit self) {
   @list_to_save = list
 }
 
-// Goes from prepared to sold, and on to the next dish, which is the order that she counts in.
+// Goes from prepared to sold, and on to the next dish, which is the order that she counts in. It
+// skips a Prepared that's already there, until it comes round to the first dish again.
 fn App.advance(edit self) {
   if @screen == :days and @figure == :prepared {
     @figure = :sold
   } else {
     @row = (@row + 1) % @book.dishes.size
-    if @screen == :days and @figure == :sold { @figure = :prepared }
+    skips_prepared = @row > 0 and @book.dishes[@row].entries.has(@day)
+    if @screen == :days and @figure == :sold and not skips_prepared { @figure = :prepared }
   }
 }
 

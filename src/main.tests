@@ -335,7 +335,7 @@ test "Friday's list is in Prepared when she starts again on Saturday" with scena
     expect first.wait_for_exit(10s) == 0 and saturdays_prepared() == [60, 70]
 
     move_clock(24h)
-    press(start(), "\r60\r\r52\r", "Left over 18   Takings $560.00   Profit $300.00")
+    press(start(), "\r60\r52\r", "Left over 18   Takings $560.00   Profit $300.00")
   })
 }
 
