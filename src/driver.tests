@@ -2,7 +2,7 @@
 import extra/term_ui as ui
 import ./app { App }
 import ./book { Book }
-import ./fixtures { friday }
+import ./fixtures { friday, saturday }
 import ./view
 
 pub const up = "\x1b[A"
@@ -17,6 +17,10 @@ pub data Driver { app: App, session: ui.Session }
 
 pub fn Driver.new(take book: Book) -> Driver {
   Driver { app: App.new(book, friday), session: ui.Session.new((80, 24)) }
+}
+
+pub fn start_on_saturday(book: Book) -> Driver {
+  Driver { ..Driver.new(book), app: App.new(book, saturday) }
 }
 
 // Types the keys, and returns the text on the screen.

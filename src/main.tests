@@ -8,6 +8,7 @@ import server/scenarios {
 import tasks
 import time
 import ./book { Book }
+import ./driver { down, right }
 import ./fixtures { chicken_and_duck, five_saturdays, saturday }
 
 fn screen(program: HostProcess) -> Text {
@@ -336,6 +337,21 @@ test "Friday's list is in Prepared when she starts again on Saturday" with scena
 
     move_clock(24h)
     press(start(), "\r60\r52\r", "Left over 18   Takings $560.00   Profit $300.00")
+  })
+}
+
+test "Down enters the last dish's sales, so closing the terminal doesn't lose them" with scenarios {
+  scenarios.run(main, autostart: false, () => {
+    first = start_with_history()
+    press(first, "p\r70s", "Saved prep-")
+    press(first, "d", "Left over")
+    move_clock(24h)
+    first.type_text("t{right}60{down}52{down}")
+    _ = tasks.sleep(1s)
+    first.signal(:hup)
+    expect first.wait_for_exit(10s) is not none
+    press(start(), "", "Takings $560.00")
+    expect saved_book().dishes[1].entries[saturday].sold == 52 and saturdays_prepared() == [60, 70]
   })
 }
 

@@ -1,8 +1,7 @@
 // Follows a saved list into that day's Prepared.
 import time { Date }
-import ./app { App }
 import ./book { Dish, Entry, Portions, Recipe }
-import ./driver { Driver, clear_field, down, right }
+import ./driver { Driver, clear_field, down, right, start_on_saturday }
 import ./fixtures {
   chicken_and_duck, days_ago, dishes_with, friday, record, saturday, usual_history,
 }
@@ -12,10 +11,6 @@ fn prepared_on(driver: Driver, date: Date) -> Text {
   driver.app.book.dishes
     .map(dish => dish.entries.get(date).map(it => "{it.prepared}") else "-")
     .join(" ")
-}
-
-fn start_on_saturday(book: Book) -> Driver {
-  Driver { ..Driver.new(book), app: App.new(book, saturday) }
 }
 
 // Presses the keys on Friday's Plan, and then starts again on Saturday.
