@@ -1,7 +1,7 @@
 import unicode
-import ./book { Book }
-import ./driver { Driver, clear_field, delete, down, escape, right, up }
-import ./fixtures { days_ago, five_saturdays, friday, record, saturday, two_dishes }
+import ./book { Book, Dollars, Portions }
+import ./driver { Driver, clear_field, delete, down, escape, left, right, up }
+import ./fixtures { days_ago, dishes_with, five_saturdays, friday, record, saturday, two_dishes }
 
 test "u undoes a change on any screen" {
   var driver = Driver.new(five_saturdays())
@@ -116,14 +116,40 @@ table Place | keys: Str          | useful: Str {
   quantity  | "p"                | "+=-s[]trhcudmq"
 }
 
-// There's one dish, so the arrows have no other row to go to.
-fn at_cell(place: Place) -> Driver {
-  var book = two_dishes()
-  _ = book.dishes.pop()
-  record(edit book.dishes[0], friday, 9999, 0)
+// With one dish, the arrows have no other row to go to.
+fn at_cell(place: Place, dishes: Size = 1, row: Size = 0) -> Driver {
+  var book = dishes_with(["Laksa", "Otah", "Satay"][..dishes], [])
+  for edit dish in book.dishes { record(edit dish, friday, 9999, 0) }
   var driver = Driver.new(book)
-  _ = driver.press(place.keys)
+  _ = driver.press("{down.repeat(row)}{place.keys}")
   driver
+}
+
+// The book, once a dish has this figure in this place.
+fn with_figure(take book: Book, place: Place, row: Size, figure: Portions) -> Book {
+  edit dish = book.dishes[row]
+  match place {
+    :prepared => dish.entries[friday].prepared = figure
+    :sold => dish.entries[friday].sold = figure
+    :cost => dish.entries[friday].cost = Dollars(figure)
+    :price => dish.entries[friday].price = Dollars(figure)
+    :quantity => dish.wanted[saturday] = figure
+  }
+
+  book
+}
+
+test "each key that moves on enters the figure, whether or not there's anywhere to go" {
+  place = each(Place.all)
+  (dishes, row) = each((1, 0), (3, 0), (3, 1), (3, 2))
+  for key in [up, down, left, right, "\r", "\t"] {
+    if place == :quantity and (key == left or key == right) { continue }
+    var driver = at_cell(place, dishes, row)
+    expected = with_figure(driver.app.book.value, place, row, 52)
+    expect not driver.press("52{key}").contains("_]") and driver.app.book.value == expected
+    if key == up { expect driver.app.row == max(row - 1, 0) }
+    if key == down { expect driver.app.row == min(row + 1, dishes - 1) }
+  }
 }
 
 fn is_stray(char: Char, place: Place) -> Bool {
