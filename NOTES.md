@@ -30,7 +30,7 @@ None.
 - A dish often sold out if it has five or more similar days, and more than half but not all of them sold out. Once the best mix is chosen, each such dish, in menu order, gets one batch more if that fits the room that's left to share, even if it isn't expected to pay. It gets none if its suggestion is nothing, or is already more than the most that it sold on a similar day.
 - Portions go up to 9,999, and a cost or a price up to $999.99. Two dishes can't have the same name.
 - A cell takes up to six characters, and then one more if it's a stray key. Only a digit, or a point on Days, begins one. Inside a figure, `d` on Days and `p` on Plan are stray keys. A dish's name is shortened to make room for the figures beside it.
-- A key that can't be printed and does nothing, such as Shift-Tab or Down on the last dish, shows as ? if she types on after it, so that figure is refused too. A cost or a price can't have an exponent, as in 4e1.
+- A key that can't be printed and does nothing, such as Shift-Tab, shows as ? if she types on after it, so that figure is refused too. A cost or a price can't have an exponent, as in 4e1.
 - Only one copy of the program can have a folder open. A sheet.json that can't be read is left alone, and the program doesn't start. It's only read at the start, so the next save replaces any change made to it from outside.
 - If the sheet's save fails, the screen says NOT SAVED and the save is tried again every few seconds. If it still fails at the end, the sheet is printed.
 - If a prep list's save fails, the screen says so, and any earlier list for that day stays until she saves again. At the end, each day whose latest list wasn't saved is named.
@@ -39,7 +39,7 @@ None.
 - The question about a new date comes at the next key or within a minute, even if the clock was set back. Neither answer changes the screen. On any screen, `t` selects the first dish, and puts Days' cursor on Prepared. An Escape that's pressed before the question is drawn only brings it up.
 - If the date changes while she's in a cell, the key that leaves it enters the figure, and may move the cursor, or save the list and fill in Prepared. It doesn't also toggle a mark or step by a batch.
 - A day's entry takes the menu's cost and price when it's first made, by typing or by saving a list, and keeps them unless she types others. Erasing a cost or a price puts the menu's back, and erasing the portions prepared erases the entry.
-- Moving on from a cell, or pressing q, enters what was typed there. If that's refused, she stays in the cell. Escape, Ctrl-C and closing the terminal drop it.
+- Moving on from a cell, pressing ↑ or ↓ with no dish to go to, or pressing q, enters what was typed there. If that's refused, she stays in the cell. Escape, Ctrl-C and closing the terminal drop it.
 - Only days before the one being planned count. A day counts for a dish only if some was prepared and the sales were entered. An open day that sold none of what was prepared is real zero demand.
 - Leftovers are worth nothing, and a customer who's turned away costs only that sale. A batch that would just break even isn't in the best mix, unless it's reserved.
 - A date has one set of marks, so rain that was marked in its plan is still marked on its day until she corrects it.

@@ -84,8 +84,9 @@ pub type App {
   pub readonly figure: Figure = :prepared,
   // What's been typed in the selected cell, and isn't in the book yet.
   pub readonly typed: Text = "",
-  // Since her last character, she has pressed a key that the cell can't show.
-  pub is_interrupted: Bool = false,
+  // What she had typed when something that the cell can't show left her in it, even if that entered
+  // the figure. If she types straight on, it comes back with a ? after it.
+  interrupted: Text = "",
   pub dialog: Dialog? = none,
   // A list that she has asked to save. The caller takes it, and reports how that went.
   pub list_to_save: PrepList? = none,
@@ -216,10 +217,19 @@ pub fn App.act(edit self, action: Action) {
 
   // A list only changes its own day's entries, which that day's plan doesn't count.
   keeps_plan = action is :save_list and @typed.is_empty()
+  so_far = @figure_so_far()
   @apply(action) catch refusal { @warning.add(refusal.message) }
+  @interrupted = if action is :finish_typing { so_far } else { "" }
   if @screen == :plan and not keeps_plan and @plan_inputs() != before {
     @plan = Frozen.of(@current_plan())
   }
+}
+
+// She has pressed a key that the cell can't show.
+pub fn App.interrupt(edit self) { @interrupted = @figure_so_far() }
+
+fn App.figure_so_far(self) -> Text {
+  if @typed.is_empty() { @interrupted } else { @typed }
 }
 
 // The plan is only worked out again when one of these changes.
@@ -259,10 +269,7 @@ fn App.apply(edit self, action: Action) {
     :reset_day => @set_date(if @screen == :plan { day_after(@today) } else { @today })
     :toggle(mark) => @toggle(mark)
     :type_char(char) => if has_dish { @type_char(char) }
-    :backspace => {
-      _ = @typed.pop()
-      @is_interrupted = false
-    }
+    :backspace => _ = @typed.pop()
     :finish_typing => {}
     :enter => if has_dish { @advance() }
     :erase => if has_dish { @erase() }
@@ -345,8 +352,11 @@ fn App.require_open(self) {
 
 fn App.type_char(edit self, char: Char) {
   @require_open()
-  if @is_interrupted and not @typed.is_empty() { @append('?') }
-  @is_interrupted = false
+  if not @interrupted.is_empty() {
+    @typed = @interrupted
+    @append('?')
+  }
+
   @append(char)
 }
 

@@ -208,11 +208,19 @@ const direction_mark = "\u{200f}"
 
 test "the digits around a key that does nothing don't run together" {
   place = each(Place.all)
-  for key in [shift_tab, up, down, home, page_down, f5, ctrl_a, pasted_zero, direction_mark] {
+  for key in [shift_tab, home, page_down, f5, ctrl_a, pasted_zero, direction_mark] {
     var driver = at_cell(place)
     _ = driver.press("6{key}5\r")
     expect driver.app.revision == 0 and not driver.app.warning.is_empty()
   }
+}
+
+test "what she types straight after an arrow with no dish to go to is refused" {
+  place = each(Place.all)
+  var driver = at_cell(place)
+  expected = with_figure(driver.app.book.value, place, 0, 6)
+  expect driver.press("6{each(up, down)}{each("", up, f5, "x")}5\r").contains("[6?5_]")
+  expect driver.app.book.value == expected and not driver.app.warning.is_empty()
 }
 
 test "a dialog refuses a figure with a stray key inside" {

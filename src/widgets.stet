@@ -66,6 +66,18 @@ pub fn typing_keys(edit app: App) {
   bind(edit app, :enter, :enter)
   bind(edit app, :tab, :enter)
   bind(edit app, :delete, :erase)
+
+  // The table takes an arrow even if there's no dish to go to, so this has to see it first.
+  ui.intercept_keys(event => {
+    has_nowhere_to_go = match event {
+      :key(:up, :plain) => app.row == 0
+      :key(:down, :plain) => app.row == app.book.dishes.size - 1
+      else => false
+    }
+
+    if has_nowhere_to_go and not app.typed.is_empty() { app.act(:finish_typing) }
+    false
+  })
 }
 
 // Keeps the digits on either side of a key with no use from running together. Call it after the
@@ -78,10 +90,10 @@ pub fn stray_keys(edit app: App) {
     true
   })
 
-  // The table takes an arrow even if there's no row to move to, so this has to see it first.
+  // The table takes a key such as Home even if that moves nothing, so this has to see it first.
   ui.intercept_keys(event => {
     if printable(event) is none and event is not :key(:backspace | :enter | :tab, :plain) {
-      app.is_interrupted = true
+      app.interrupt()
     }
 
     false
