@@ -164,6 +164,8 @@ spec fn keeps_other_figures(before: App, action: Action, after: Book) -> Bool {
 // She's in the middle of a cell or a dialog.
 spec fn has_begun(app: App) -> Bool { not app.typed.is_empty() or app.dialog is not none }
 
+spec fn is_in_cell(app: App) -> Bool { app.dialog is none and not app.book.dishes.is_empty() }
+
 pub fn App.act(edit self, action: Action) {
   // **Once the date has changed, nothing that she begins reaches any day** until she has answered.
   claim if old @is_new_day and not has_begun(old self) {
@@ -209,6 +211,11 @@ pub fn App.act(edit self, action: Action) {
   claim if not (old @is_new_day and action is :follow_date) {
     (@screen == :days or (@day == old @day and @figure == old @figure))
       and (@screen == :plan or @plan_day == old @plan_day)
+  }
+
+  // **She can't add to a figure after a refusal:** any other action that leaves one interrupts it.
+  claim if action is not :type_char(_) | :backspace and is_in_cell(old self) {
+    @typed.is_empty() or @interrupted == @typed
   }
 
   @warning.clear()

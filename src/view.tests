@@ -223,6 +223,28 @@ test "what she types straight after an arrow with no dish to go to is refused" {
   expect driver.app.book.value == expected and not driver.app.warning.is_empty()
 }
 
+const click_on_second_dish = "\x1b[<0;5;7M\x1b[<0;5;7m"
+
+test "whichever key has a figure refused, what she types straight on is refused too" {
+  place = each(Place.all)
+  figure = if place is :cost | :price { "1000" } else { "10000" }
+  for key in ["\r", "\t", up, down, "[", "]", "m", "q", click_on_second_dish] {
+    var driver = at_cell(place, dishes: 2)
+    expect driver.press("{figure}{key}").contains("[{figure}_]")
+      and not driver.app.warning.is_empty()
+    expect driver.press("0\r").contains("[{figure}?") and driver.app.revision == 0
+  }
+}
+
+test "if the key that entered a figure is refused, so is what she types straight on" {
+  (place, key) = each((Place.prepared, "]"), (Place.quantity, "s"))
+  var driver = at_cell(place, dishes: 2)
+  expected = with_figure(driver.app.book.value, place, 0, 12)
+  _ = driver.press("12{key}")
+  expect not driver.app.warning.is_empty()
+  expect driver.press("0\r").contains("[12?0_]") and driver.app.book.value == expected
+}
+
 test "a dialog refuses a figure with a stray key inside" {
   // These are the keys before and after the figure: the capacity, a limit, a cost, a price and a
   // batch.
