@@ -1,7 +1,7 @@
 # Notes
 
 ## Open questions about the spec
-None.
+- **Does "any refusal" include one that comes after the figure was entered?** It's taken to. On Plan, 130 and `s` enters the 130, and the list may then be refused for being over the capacity. Typing 85 straight on shows 130?85, so she has to press Escape first. The same goes for `]` on today's Days.
 
 ## Rules that must always hold
 1. A sold-out day means that demand was at least that high. It's never taken for the whole demand.

@@ -226,7 +226,7 @@ pub fn App.act(edit self, action: Action) {
   keeps_plan = action is :save_list and @typed.is_empty()
   so_far = @figure_so_far()
   @apply(action) catch refusal { @warning.add(refusal.message) }
-  @interrupted = if action is :finish_typing { so_far } else { "" }
+  @interrupted = if action is :finish_typing or not @warning.is_empty() { so_far } else { "" }
   if @screen == :plan and not keeps_plan and @plan_inputs() != before {
     @plan = Frozen.of(@current_plan())
   }

@@ -52,6 +52,7 @@ pub table Refusal  | message: Str {
   blank_name       | "The dish needs a name."
   name_taken       | "Another dish already has that name."
   oversold         | "You can't sell more than you prepared."
+  below_sold       | "You can't sell more than you prepared. Press Esc, and correct Sold first."
   nothing_prepared | "Enter the portions prepared first."
   day_closed       | "The stall is marked closed on this day. Press c to open it."
   future_day       | "That day hasn't come yet."
@@ -169,8 +170,8 @@ pub fn Dish.enter(edit self, date: Date, figure: Figure, text: Str) {
   if figure != :prepared and not @entries.has(date) { fail Refusal.nothing_prepared }
   before = @entry_or_new(date)
   @entries[date] = match figure {
-    :prepared => before.with_portions(parse_portions(text), before.sold)
-    :sold => before.with_portions(before.prepared, parse_portions(text))
+    :prepared => before.with_prepared(parse_portions(text))
+    :sold => before.with_sold(parse_portions(text))
     :cost => Entry { ..before, cost: parse_price(text) }
     :price => Entry { ..before, price: parse_price(text) }
   }
@@ -248,9 +249,14 @@ pub fn Dish.erase(edit self, date: Date, figure: Figure) {
   }
 }
 
-fn Entry.with_portions(self, prepared: Portions, sold: Portions?) -> Entry {
-  if (sold else 0) > prepared { fail Refusal.oversold }
-  Entry { ..self, prepared, sold }
+fn Entry.with_prepared(self, prepared: Portions) -> Entry {
+  if prepared < (@sold else 0) { fail Refusal.below_sold }
+  Entry { ..self, prepared }
+}
+
+fn Entry.with_sold(self, sold: Portions) -> Entry {
+  if sold > @prepared { fail Refusal.oversold }
+  Entry { ..self, sold }
 }
 
 // A dish that wasn't prepared at all didn't sell out.

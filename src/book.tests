@@ -54,7 +54,7 @@ test "an entry gives its leftovers, takings and profit" {
 test "more can't be sold than was prepared, whichever is typed last" {
   var dish = laksa("50", "42")
   expect dish.enter(monday, :sold, "51") fails :oversold
-  expect dish.enter(monday, :prepared, "41") fails :oversold
+  expect dish.enter(monday, :prepared, "41") fails :below_sold
   expect dish == laksa("50", "42")
 
   dish.erase(monday, :prepared)

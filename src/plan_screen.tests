@@ -112,7 +112,7 @@ test "s saves the quantity that's being typed, but not for a day that has passed
   var driver = planning()
   expect driver.press("[[s").contains("That day has passed") and driver.app.list_to_save is none
   expect driver.press("t130s").contains("Not saved") and driver.app.list_to_save is none
-  _ = driver.press("85s")
+  _ = driver.press("{escape}85s")
   expect driver.app.list_to_save?.items.map(item => item.batches) == some([9, 3])
 }
 
