@@ -1,5 +1,5 @@
 // Follows what she types in a cell into the book, on Days and Plan.
-import ./driver { Driver, down, escape, start_on_saturday }
+import ./driver { Driver, down, escape, right, start_on_saturday }
 import ./fixtures { chicken_and_duck, record, saturday }
 
 test "Down on the last dish enters its figure, and what she types straight on is refused" {
@@ -28,4 +28,24 @@ test "a Prepared below Sold says to correct Sold first, and Backspace can correc
   expect driver.press("45\r").contains("correct Sold first")
   expect driver.line_after("\x7f\x7f55\r", "Chicken") == "Chicken rice 55 [52] 2.00 5.00 3 $260.00"
   expect not driver.press("56\r").contains("correct Sold first")
+}
+
+// Types the keys and Enter on an empty day, where that has to be refused, and to change nothing.
+fn expect_refused(keys: Str, shown: Str) {
+  var driver = start_on_saturday(chicken_and_duck())
+  expect driver.press("{keys}\r").contains("[{shown}_]") and not driver.app.warning.is_empty()
+  expect driver.line_after(escape, "Chicken") == "Chicken rice [-] - - -"
+  expect driver.app.book.value == chicken_and_duck()
+}
+
+test "a letter with a use, a minus sign or a seventh character has the figure refused" {
+  keys = each("12t0", "12r0", "12u0", "-5", "0000060")
+  expect_refused(keys, keys)
+}
+
+test "a cost that begins with a comma is refused" {
+  var driver = sold_52_of_60()
+  screen = driver.press("{right}{right},50\r")
+  expect screen.contains("[,50_]") and screen.contains("such as 4.50")
+  expect driver.line_after(escape, "Chicken") == "Chicken rice 60 52 [2.00] 5.00 8 $260.00"
 }
