@@ -218,6 +218,11 @@ pub fn App.act(edit self, action: Action) {
     @typed.is_empty() or @interrupted == @typed
   }
 
+  // However full the cell is, a character that she types after that comes with a ?.
+  claim if action is :type_char(_) and not (old @interrupted).is_empty() and @warning.is_empty() {
+    @typed.bytes.has('?') or not is_in_cell(old self) or (old self).is_asking()
+  }
+
   @warning.clear()
   @notice.clear()
   before = @plan_inputs()
@@ -381,6 +386,8 @@ fn App.finish_typing(edit self) {
   claim if succeeds {
     every byte in (old @typed).bytes { byte is '0'..='9' or (byte == '.' and @screen != :plan) }
   }
+
+  claim if succeeds { (old @typed).size <= 6 }
 
   if @typed.is_empty() { return }
   if @has_stray_key() {

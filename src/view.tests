@@ -107,13 +107,13 @@ test "the question waits for a dialog" {
 }
 
 // Each place that takes a figure, the keys that reach it, and the other printable keys that have a
-// use there.
+// use inside one.
 table Place | keys: Str          | useful: Str {
-  prepared  | ""                 | ".[]trhcupmq"
-  sold      | "\r"               | ".[]trhcupmq"
-  cost      | "\r{right}"        | ".[]trhcupmq"
-  price     | "\r{right}{right}" | ".[]trhcupmq"
-  quantity  | "p"                | "+=-s[]trhcudmq"
+  prepared  | ""                 | ".[]pmq"
+  sold      | "\r"               | ".[]pmq"
+  cost      | "\r{right}"        | ".[]pmq"
+  price     | "\r{right}{right}" | ".[]pmq"
+  quantity  | "p"                | "+=-s[]dmq"
 }
 
 // With one dish, the arrows have no other row to go to.
@@ -198,6 +198,32 @@ test "wherever a stray key comes in a figure, even in a full cell, that's refuse
   expect_refused(place, Int(number).zero_pad(width), stray, after.map(digits => "{digits}") else "")
 }
 
+type Zeros = Int where 0 <= it <= 20
+
+test "a figure is stored as the number that she typed, or else refused" (
+  place: Place,
+  sign: Bool?,
+  zeros: Zeros,
+  number: u8,
+) {
+  start = if place != :quantity and sign is some(is_minus) {
+    if is_minus { "-" } else { "," }
+  } else {
+    ""
+  }
+
+  keys = "{start}{"0".repeat(zeros)}{number}"
+  var driver = at_cell(place)
+  before = copy driver.app.book.value
+  screen = driver.press("{keys}\r")
+  if start.is_empty() and keys.size <= 6 {
+    expect driver.app.book.value == with_figure(before, place, 0, Portions(number))
+  } else {
+    expect driver.app.book.value == before and not driver.app.warning.is_empty()
+    expect screen.contains("{keys.last_bytes(8)}_]")
+  }
+}
+
 const shift_tab = "\x1b[Z"
 const home = "\x1b[H"
 const page_down = "\x1b[6~"
@@ -227,12 +253,12 @@ const click_on_second_dish = "\x1b[<0;5;7M\x1b[<0;5;7m"
 
 test "whichever key has a figure refused, what she types straight on is refused too" {
   place = each(Place.all)
-  figure = if place is :cost | :price { "1000" } else { "10000" }
+  figure = each(if place is :cost | :price { "1000" } else { "10000" }, "100000", "1000000")
   for key in ["\r", "\t", up, down, "[", "]", "m", "q", click_on_second_dish] {
     var driver = at_cell(place, dishes: 2)
     expect driver.press("{figure}{key}").contains("[{figure}_]")
       and not driver.app.warning.is_empty()
-    expect driver.press("0\r").contains("[{figure}?") and driver.app.revision == 0
+    expect driver.press("0\r").contains("[{figure}?0_]") and driver.app.revision == 0
   }
 }
 
