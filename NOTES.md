@@ -29,7 +29,7 @@
 - Menu counts a dish's sellouts over its latest 30 days of any kind, up to and including today, on which the stall was open, some was prepared and the sales were entered.
 - A dish often sold out if it has five or more similar days, and more than half but not all of them sold out. Once the best mix is chosen, each such dish, in menu order, gets one batch more if that fits the room that's left to share, even if it isn't expected to pay. It gets none if its suggestion is nothing, or is already more than the most that it sold on a similar day.
 - Portions go up to 9,999, and a cost or a price up to $999.99. Two dishes can't have the same name.
-- A cell takes up to six characters, and then one more if it's a stray key. Only a digit, or a point on Days, begins one. Inside a figure, `d` on Days and `p` on Plan are stray keys. A dish's name is shortened to make room for the figures beside it.
+- A figure of more than six characters is refused, and a cell shows just the end of one that's over nine. Only a digit begins a figure, or on Days a point, a comma or a minus sign. Inside a figure, `r`, `h`, `c`, `t` and `u` are stray keys, and so are `d` on Days and `p` on Plan. A dish's name is shortened to make room for the figures beside it.
 - A key that can't be printed and does nothing, such as Shift-Tab, shows as ? if she types on after it, so that figure is refused too. A cost or a price can't have an exponent, as in 4e1.
 - Only one copy of the program can have a folder open. A sheet.json that can't be read is left alone, and the program doesn't start. It's only read at the start, so the next save replaces any change made to it from outside.
 - If the sheet's save fails, the screen says NOT SAVED and the save is tried again every few seconds. If it still fails at the end, the sheet is printed.

@@ -245,12 +245,19 @@ fn App.figure_so_far(self) -> Text {
 }
 
 // The plan is only worked out again when one of these changes.
-fn App.plan_inputs(self) -> (Screen, Size, Date, Text) { (@screen, @revision, @plan_day, @typed) }
+fn App.plan_inputs(self) -> (Screen, Size, Date, Portions?) {
+  (@screen, @revision, @plan_day, @typed_quantity())
+}
+
+// What she's typing on Plan, unless it would be refused.
+fn App.typed_quantity(self) -> Portions? {
+  if @typed.is_empty() or @has_stray_key() or @typed.size > max_typed_size { return none }
+  some(parse_portions(@typed) catch _ { return none })
+}
 
 // A quantity counts as she types it, before it's in the book.
 fn App.current_plan(self) -> Plan {
-  if @typed.is_empty() or @has_stray_key() { return plan.make(@book.value, @plan_day) }
-  portions = parse_portions(@typed) catch _ { return plan.make(@book.value, @plan_day) }
+  portions = @typed_quantity() else return plan.make(@book.value, @plan_day)
   var draft = copy @book.value
   draft.dishes[@row].wanted[@plan_day] = portions
   plan.make(draft, @plan_day)
@@ -364,18 +371,8 @@ fn App.require_open(self) {
 
 fn App.type_char(edit self, char: Char) {
   @require_open()
-  if not @interrupted.is_empty() {
-    @typed = @interrupted
-    @append('?')
-  }
-
-  @append(char)
-}
-
-// Even a full cell takes a stray key, so that its figure is refused.
-fn App.append(edit self, char: Char) {
-  room = max_typed_size + if @screen.figure_chars.contains("{char}") { 0 } else { 1 }
-  if @typed.char_count() < room { @typed.push_char(char) }
+  if not @interrupted.is_empty() { @typed = "{@interrupted}?" }
+  @typed.push_char(char)
 }
 
 fn App.has_stray_key(self) -> Bool { @typed.bytes.any(byte => not @screen.figure_chars.has(byte)) }
@@ -395,6 +392,7 @@ fn App.finish_typing(edit self) {
     fail if is_money { Refusal.bad_price } else { Refusal.bad_portions }
   }
 
+  if @typed.size > max_typed_size { fail Refusal.too_long }
   if @screen == :plan {
     @set_wanted(parse_portions(@typed))
   } else {

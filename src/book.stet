@@ -49,6 +49,7 @@ pub table Refusal  | message: Str {
   bad_batch        | "A batch is a whole number of portions from 1 to 9999."
   bad_price        | "A cost or a price is from 0 to 999.99, such as 4.50."
   bad_limit        | "A limit is a whole number from 1 to 99, or blank for none."
+  too_long         | "A figure can't have more than six characters."
   blank_name       | "The dish needs a name."
   name_taken       | "Another dish already has that name."
   oversold         | "You can't sell more than you prepared."

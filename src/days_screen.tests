@@ -136,8 +136,8 @@ test "portions with a space are refused" {
 
 test "a stray key is ignored before she has begun, and can be rubbed out after" {
   var driver = Driver.new(two_dishes())
-  expect driver.line_after("x, 6é\x7f0\r", "Laksa") == "Laksa 60 [-] 2.00 5.00"
-  expect driver.press("u,").contains("Undone.")
+  expect driver.line_after("x; 6é\x7f0\r", "Laksa") == "Laksa 60 [-] 2.00 5.00"
+  expect driver.press("u;").contains("Undone.")
 }
 
 test "an arrow with nowhere to go only matters inside a figure" {
@@ -173,4 +173,15 @@ test "at closing time, typing just the missing figures puts each in its place" (
   _ = driver.press(keys)
   expect driver.app.book.value == evening
   expect driver.app.row == 0 and driver.app.figure == :prepared
+}
+
+test "however much she has typed in each cell, the figures still show" {
+  var driver = Driver.new(two_dishes())
+  _ = driver.press("9999\r9999{right}{right}999.99{left}{left}{left}")
+  for _ in 0..4 {
+    expect driver.press("1234567890123").contains("[…67890123_]")
+    _ = driver.press("{escape}{right}")
+  }
+
+  expect driver.line_after("", "9999").ends_with(" 9999 9999 2.00 [999.99] sold out $9,998,900.01")
 }

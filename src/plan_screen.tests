@@ -165,6 +165,13 @@ test "a quantity with a stray key gets no forecast of its own, and no list" {
   expect driver.press("s").contains("whole number") and driver.app.list_to_save is none
 }
 
+test "a quantity that's too long gets no forecast of its own" {
+  var driver = planning()
+  expect driver.line_after("000004", "Laksa") == "Laksa 5 days 60 [000004_] 100% 0 $50"
+  expect driver.line_after("0", "Laksa") == "Laksa 5 days 60 [0000040_] 60% 6 $270"
+  expect driver.press("s").contains("six characters") and driver.app.list_to_save is none
+}
+
 test "the total is unknown if nothing that's to be prepared has a forecast" {
   var driver = Driver.new(Book { ..two_dishes(), capacity: 300 })
   expect driver.line_after("p", "Likely") == "Likely waste 0 ($0) Takings $0 Profit $0"

@@ -42,7 +42,7 @@ test "Enter and Tab go down the sales of the dishes that a list filled in" {
 }
 
 test "saving again brings Prepared up to date, and changing the plan or the marks doesn't" {
-  driver = saturday_after(chicken_and_duck(), "s80s90r")
+  driver = saturday_after(chicken_and_duck(), "s80s90\rr")
   expect driver.app.book.dishes[0].wanted[saturday] == 90
   expect driver.app.book.marks_on(saturday).is_rainy and prepared_on(driver, saturday) == "80 60"
 }

@@ -5,7 +5,7 @@ import ./app { App, Screen }
 import ./days_screen
 import ./menu_screen
 import ./plan_screen
-import ./widgets { alarm, bind, muted, stray_keys, strong }
+import ./widgets { alarm, bind, bind_between_figures, muted, stray_keys, strong }
 import ./wording
 
 // This runs again after every key or timer, so the state changes only inside a handler.
@@ -25,7 +25,7 @@ pub fn show(edit app: App) {
     }
 
     footer(app)
-    bind(edit app, :char('u'), :undo)
+    bind_between_figures(edit app, 'u', :undo)
     if ui.is_pressed(:char('q')) {
       app.act(:finish_typing)
       if app.typed.is_empty() { ui.quit() }

@@ -80,15 +80,22 @@ test "no other key or click does anything until she answers" (char: Char, column
 test "the question waits for the figure that she has begun" {
   var driver = at_midnight_after("60\r5")
   expect not driver.press("2").contains(question)
-  expect driver.press(each("\r", down, "p", "t", "c")).contains(question)
+  expect driver.press(each("\r", up, down, "p", "[")).contains(question)
   expect driver.app.book.dishes[0].entries[friday].sold == 52
   expect driver.app.book.marks.is_empty()
+}
+
+test "inside a figure, t doesn't answer the question, and no letter marks a day" {
+  var driver = at_midnight_after("60\r5")
+  letter = each("t", "r", "h", "c", "u")
+  expect driver.press(letter).contains("[5{letter}_]")
+  expect driver.press(escape).contains(question) and driver.app.revision == 1
 }
 
 test "the question waits while a figure is refused, and dropping that doesn't answer it" {
   var driver = at_midnight_after("60\r6")
   expect not driver.press("1\r").contains(question)
-  expect driver.press(each(escape, delete, "u", "\x7f\x7f")).contains(question)
+  expect driver.press(each(escape, delete, "\x7f\x7f")).contains(question)
   expect driver.app.revision == 1
 }
 

@@ -15,6 +15,11 @@ pub fn bind(edit app: App, key: Key, action: Action, help: Str = "") {
   if ui.is_pressed(key, help: help) { app.act(action) }
 }
 
+// Inside a figure, the letter is a stray key instead.
+pub fn bind_between_figures(edit app: App, letter: Char, action: Action) {
+  if app.typed.is_empty() { bind(edit app, :char(letter), action) }
+}
+
 // A table with a row for each dish. `cell` draws a dish's column.
 pub fn dish_table(
   edit app: App,
@@ -56,7 +61,17 @@ pub fn number_cell(text: Str, style: Style = plain) { ui.label(text, style: styl
 // A cell that she can type in. Brackets mark the selected one, so that it shows without color.
 pub fn input_cell(app: App, value: Str, is_selected: Bool, style: Style = plain) {
   if not is_selected { return number_cell("{value} ", style) }
-  number_cell(if app.typed.is_empty() { "[{value}]" } else { "[{app.typed}_]" }, strong)
+  number_cell(if app.typed.is_empty() { "[{value}]" } else { "[{shortened(app.typed)}_]" }, strong)
+}
+
+// With any more in each of Days' four cells, its columns wouldn't fit the screen.
+const max_shown_chars = 9
+
+// Keeps the end, where she's typing.
+fn shortened(typed: Str) -> Text {
+  chars = typed.char_list()
+  if chars.size <= max_shown_chars { return typed }
+  "…{chars.last_items(max_shown_chars - 1).map(char => "{char}").join("")}"
 }
 
 pub fn typing_keys(edit app: App) {
@@ -121,10 +136,10 @@ pub fn date_bar(edit app: App) {
   ui.label("")
   bind(edit app, :char('['), :previous_day)
   bind(edit app, :char(']'), :next_day)
-  bind(edit app, :char('t'), :reset_day)
-  bind(edit app, :char('r'), :toggle(:rain))
-  bind(edit app, :char('h'), :toggle(:holiday))
-  bind(edit app, :char('c'), :toggle(:closed))
+  bind_between_figures(edit app, 't', :reset_day)
+  bind_between_figures(edit app, 'r', :toggle(:rain))
+  bind_between_figures(edit app, 'h', :toggle(:holiday))
+  bind_between_figures(edit app, 'c', :toggle(:closed))
 }
 
 fn check_box(title: Str, is_on: Bool) {
