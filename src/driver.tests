@@ -5,13 +5,20 @@ import ./book { Book }
 import ./fixtures { friday, saturday }
 import ./view
 
+// Among the keys, this stands for a moment with no key, which is what tells Escape from Alt.
+const pause = "\x00"
+
 pub const up = "\x1b[A"
 pub const down = "\x1b[B"
 pub const right = "\x1b[C"
 pub const left = "\x1b[D"
 pub const delete = "\x1b[3~"
-pub const escape = "\x1b"
+pub const alt_x = "\x1bx"
+pub const escape = "\x1b{pause}"
 pub const clear_field = "\x15"
+
+// Columns and rows count from 1, as a terminal's do.
+pub fn click(column: Int, row: Int) -> Text { "\x1b[<0;{column};{row}M\x1b[<0;{column};{row}m" }
 
 pub data Driver { app: App, session: ui.Session }
 
@@ -25,7 +32,16 @@ pub fn start_on_saturday(book: Book) -> Driver {
 
 // Types the keys, and returns the text on the screen.
 pub fn Driver.press(edit self, keys: Str) -> Text {
-  @session.send_keys(keys, uses_alt: false)
+  (burst, rest) = keys.cut_text(pause)
+  @session.send_keys(burst, uses_alt: false)
+  screen = @render()
+  later = rest else return screen
+  @session.advance(100ms)
+  _ = @render()
+  @press(later)
+}
+
+fn Driver.render(edit self) -> Text {
   @session.render((edit provider) => with ui.View = edit provider { view.show(edit @app) }).text()
 }
 

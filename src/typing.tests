@@ -1,5 +1,5 @@
 // Follows what she types in a cell into the book, on Days and Plan.
-import ./driver { Driver, down, escape, right, start_on_saturday }
+import ./driver { Driver, alt_x, click, down, escape, left, right, start_on_saturday }
 import ./fixtures { chicken_and_duck, record, saturday }
 
 test "Down on the last dish enters its figure, and what she types straight on is refused" {
@@ -48,4 +48,22 @@ test "a cost that begins with a comma is refused" {
   screen = driver.press("{right}{right},50\r")
   expect screen.contains("[,50_]") and screen.contains("such as 4.50")
   expect driver.line_after(escape, "Chicken") == "Chicken rice 60 52 [2.00] 5.00 8 $260.00"
+}
+
+test "Alt-x or a click on the same dish doesn't make another figure" {
+  expect_refused("12{alt_x}0", "12?0")
+  expect_refused("60{click(40, 6)}52", "60?52")
+}
+
+test "Left in Prepared enters what came before it, and what she types straight on is refused" {
+  var driver = start_on_saturday(chicken_and_duck())
+  expect driver.press("12{left}0\r").contains("[12?0_]") and not driver.app.warning.is_empty()
+  expect driver.line_after(escape, "Chicken") == "Chicken rice [12] - 2.00 5.00"
+}
+
+test "so does Right in Price" {
+  var driver = sold_52_of_60()
+  screen = driver.press("{right.repeat(3)}4.{right}50\r")
+  expect screen.contains("[4.?50_]") and screen.contains("such as 4.50")
+  expect driver.line_after(escape, "Chicken") == "Chicken rice 60 52 2.00 [4.00] 8 $208.00"
 }

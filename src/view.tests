@@ -1,6 +1,6 @@
 import unicode
 import ./book { Book, Dollars, Portions }
-import ./driver { Driver, clear_field, delete, down, escape, left, right, up }
+import ./driver { Driver, clear_field, click, delete, down, escape, left, right, up }
 import ./fixtures { days_ago, dishes_with, five_saturdays, friday, record, saturday, two_dishes }
 
 test "u undoes a change on any screen" {
@@ -256,7 +256,7 @@ test "what she types straight after an arrow with no dish to go to is refused" {
   expect driver.app.book.value == expected and not driver.app.warning.is_empty()
 }
 
-const click_on_second_dish = "\x1b[<0;5;7M\x1b[<0;5;7m"
+const click_on_second_dish = click(5, 7)
 
 test "whichever key has a figure refused, what she types straight on is refused too" {
   place = each(Place.all)
