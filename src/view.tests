@@ -248,6 +248,77 @@ test "the digits around a key that does nothing don't run together" {
   }
 }
 
+const keypad_5 = "\x1b[E"
+
+type Printable = u8 where ' ' <= it <= '~'
+type Column = Int where 1 <= it <= 80
+type Row = Int where 1 <= it <= 24
+
+table Mouse    | code: Int {
+  left_button  | 0
+  right_button | 2
+  wheel_up     | 64
+  wheel_down   | 65
+  ctrl_wheel   | 81
+}
+
+// Something that leaves her in the same cell, if there's one dish.
+type Slip =
+  | sideways
+  | upwards
+  | downwards
+  | useless(u8)
+  | alt(Printable)
+  | mouse(Mouse, Column, Row)
+
+fn keys_for(slip: Slip, place: Place) -> Text {
+  useless = [shift_tab, home, page_down, f5, ctrl_a, pasted_zero, keypad_5, "\x1b\r", "\x1b{down}"]
+  match slip {
+    :sideways => match place {
+      :prepared => left
+      :price | :quantity => right
+      else => f5
+    }
+    :upwards => up
+    :downwards => down
+    :useless(choice) => useless[choice % useless.size]
+    :alt(key) => "\x1b{Char(key)}"
+    :mouse(mouse, column, row) => "\x1b[<{mouse.code};{column};{row}M"
+  }
+}
+
+test "whatever leaves her in the cell, the digits on either side of it are refused" (
+  place: Place,
+  first: Slip,
+  others: List<Slip>,
+) {
+  var driver = at_cell(place)
+  before = copy driver.app.book.value
+  _ = driver.press("6")
+  slips = [first] + others.first_items(3)
+  for slip in slips { _ = driver.press(keys_for(slip, place)) }
+  expect driver.press("5\r").contains("5_]") and driver.app.typed.starts_with("6?")
+  expect not driver.app.warning.is_empty()
+
+  // Only an arrow enters what came before it.
+  _ = driver.press(escape)
+  expect driver.app.book.value == before
+    or driver.app.book.value == with_figure(before, place, 0, 6)
+  if not slips.any(slip => slip is :sideways | :upwards | :downwards) {
+    expect driver.app.book.value == before
+  }
+}
+
+test "a click or the wheel is noticed anywhere along the dish's row, even between its columns" {
+  place = each(Place.prepared, Place.quantity)
+  mouse = each(Mouse.left_button, Mouse.wheel_down)
+  var driver = at_cell(place)
+  for column in 1..=80 {
+    keys = keys_for(:mouse(mouse, column, 6), place)
+    expect driver.press("{escape}6{keys}5").contains("[6?5_]")
+  }
+}
+
 test "what she types straight after an arrow with no dish to go to is refused" {
   place = each(Place.all)
   var driver = at_cell(place)
