@@ -11,7 +11,7 @@
 5. No day sells more than was prepared.
 6. A figure that I've entered is never lost without my being told.
 7. After the date changes, nothing that I begin to type reaches any day until I've answered the question.
-8. A stray key inside a figure never turns it into another figure.
+8. A stray key inside a figure never turns it into another figure. On Days and Plan, digits on either side of a stray key, a click or a refusal are never stored as one figure, unless she has corrected it with Backspace.
 9. Every limit on a dish's chance of selling out is either met by the estimate, or flagged on both Plan and the prep list.
 10. Saving a list changes no other day's figures, and no figure of a dish whose sales are entered for that day, so it never makes or erases a sellout.
 11. One `u` takes back all that one save filled in.
@@ -30,7 +30,10 @@
 - A dish often sold out if it has five or more similar days, and more than half but not all of them sold out. Once the best mix is chosen, each such dish, in menu order, gets one batch more if that fits the room that's left to share, even if it isn't expected to pay. It gets none if its suggestion is nothing, or is already more than the most that it sold on a similar day.
 - Portions go up to 9,999, and a cost or a price up to $999.99. Two dishes can't have the same name.
 - A figure of more than six characters is refused, and a cell shows just the end of one that's over nine. Only a digit begins a figure, or on Days a point, a comma or a minus sign. Inside a figure, `r`, `h`, `c`, `t` and `u` are stray keys, and so are `d` on Days and `p` on Plan. A dish's name is shortened to make room for the figures beside it.
-- A key that can't be printed and does nothing, such as Shift-Tab, shows as ? if she types on after it, so that figure is refused too. A cost or a price can't have an exponent, as in 4e1.
+- A key that can't be printed and does nothing, such as Shift-Tab or Alt-x, shows as ? if she types on after it, so that figure is refused too. So do a paste, and any use of the mouse that leaves her in the cell. None of them enters the figure.
+- Once an arrow has entered a figure and left her in its cell, letters have their usual uses again, and Backspace doesn't edit it. Her next digit still comes after a ?, until she moves, makes a change, or presses Enter, Tab, Escape, Backspace or Del.
+- Inside a figure, an Escape that the next key follows within a twentieth of a second, or while the sheet is still busy, is taken for Alt. Anywhere else they're two keys.
+- A cost or a price can't have an exponent, as in 4e1.
 - Only one copy of the program can have a folder open. A sheet.json that can't be read is left alone, and the program doesn't start. It's only read at the start, so the next save replaces any change made to it from outside.
 - If the sheet's save fails, the screen says NOT SAVED and the save is tried again every few seconds. If it still fails at the end, the sheet is printed.
 - If a prep list's save fails, the screen says so, and any earlier list for that day stays until she saves again. At the end, each day whose latest list wasn't saved is named.

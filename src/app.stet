@@ -87,6 +87,8 @@ pub type App {
   // What she had typed when something that the cell can't show left her in it, even if that entered
   // the figure. If she types straight on, it comes back with a ? after it.
   interrupted: Text = "",
+  // An Escape has come inside a figure, and may yet turn out to be part of an Alt key.
+  pub is_escape_held: Bool = false,
   pub dialog: Dialog? = none,
   // A list that she has asked to save. The caller takes it, and reports how that went.
   pub list_to_save: PrepList? = none,
@@ -229,15 +231,26 @@ pub fn App.act(edit self, action: Action) {
 
   // A list only changes its own day's entries, which that day's plan doesn't count.
   keeps_plan = action is :save_list and @typed.is_empty()
-  so_far = @figure_so_far()
+  (cell, so_far) = (@cell(), @figure_so_far())
   @apply(action) catch refusal { @warning.add(refusal.message) }
-  @interrupted = if action is :finish_typing or not @warning.is_empty() { so_far } else { "" }
+  went_nowhere = only_moves(action) and @cell() == cell
+  @interrupted = if went_nowhere or not @warning.is_empty() { so_far } else { "" }
   if @screen == :plan and not keeps_plan and @plan_inputs() != before {
     @plan = Frozen.of(@current_plan())
   }
 }
 
-// She has pressed a key that the cell can't show.
+fn App.cell(self) -> (Screen, Date, Size, Figure) { (@screen, @date(), @row, @figure) }
+
+// These enter what was typed, and do nothing more if there's nowhere to go.
+fn only_moves(action: Action) -> Bool {
+  action is :finish_typing | :next_figure | :previous_figure | :reset_day | :show(_)
+}
+
+// A digit that she typed now would come straight after others.
+pub fn App.is_in_figure(self) -> Bool { not @figure_so_far().is_empty() and not @is_asking() }
+
+// She has pressed a key that the cell can't show, or used the mouse.
 pub fn App.interrupt(edit self) { @interrupted = @figure_so_far() }
 
 fn App.figure_so_far(self) -> Text {

@@ -3,6 +3,7 @@ import extra/term_ui as ui
 import ./app { App }
 import ./book { Book }
 import ./fixtures { friday, saturday }
+import ./mouse
 import ./view
 
 // Among the keys, this stands for a moment with no key, which is what tells Escape from Alt.
@@ -33,7 +34,7 @@ pub fn start_on_saturday(book: Book) -> Driver {
 // Types the keys, and returns the text on the screen.
 pub fn Driver.press(edit self, keys: Str) -> Text {
   (burst, rest) = keys.cut_text(pause)
-  @session.send_keys(burst, uses_alt: false)
+  @session.send_keys(mouse.announce(burst).utf8_lossy(), uses_alt: false)
   screen = @render()
   later = rest else return screen
   @session.advance(100ms)

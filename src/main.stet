@@ -11,6 +11,7 @@ import zone { Zone }
 import extra/term_ui as ui
 import ./app { App }
 import ./book { Book }
+import ./mouse
 import ./sample
 import ./storage
 import ./view
@@ -97,14 +98,17 @@ fn follow_calendar(edit state: State) {
 // Takes over the terminal, runs the view until it ends, and then puts the terminal back.
 fn run_on_screen(folder: Path, edit state: State) -> ui.Ending {
   (ending, received) = terminal.full_screen(time_to_stop, screen => with ScreenIo = screen.io() {
-    // No key uses Alt, so Escape and a quick second key are two keys.
+    // No key uses Alt, so Escape and a quick second key are two keys. A cell tells them apart
+    // itself.
     options = ui.Options { uses_alt: false }
-    ui.run(edit state, options, (edit draft, edit provider) => with ui.View = edit provider {
-      follow_calendar(edit draft)
-      view.show(edit draft.app)
-      autosave(folder, edit draft)
-      save_list(folder, edit draft)
-    })
+    with ScreenIo = mouse.Announcer {} {
+      ui.run(edit state, options, (edit draft, edit provider) => with ui.View = edit provider {
+        follow_calendar(edit draft)
+        view.show(edit draft.app)
+        autosave(folder, edit draft)
+        save_list(folder, edit draft)
+      })
+    }
   })
 
   // If a signal stopped the program, it exits by that signal once main has returned.

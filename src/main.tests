@@ -8,7 +8,7 @@ import server/scenarios {
 import tasks
 import time
 import ./book { Book }
-import ./driver { down, right }
+import ./driver { alt_x, down, right }
 import ./fixtures { chicken_and_duck, five_saturdays, saturday }
 
 fn screen(program: HostProcess) -> Text {
@@ -352,6 +352,15 @@ test "Down enters the last dish's sales, so closing the terminal doesn't lose th
     expect first.wait_for_exit(10s) is not none
     press(start(), "", "Takings $560.00")
     expect saved_book().dishes[1].entries[saturday].sold == 52 and saturdays_prepared() == [60, 70]
+  })
+}
+
+test "the terminal's Alt-x and wheel show in a figure, and its Escape drops that" with scenarios {
+  scenarios.run(main, autostart: false, () => {
+    program = start_with_history()
+    press(program, "12{each(alt_x, "\x1b[<64;40;6M", "\x1b[M`H&")}0\r", "[12?0_]")
+    press(program, "\x1b", "[-]")
+    expect saved_book() == chicken_and_duck()
   })
 }
 

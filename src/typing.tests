@@ -1,6 +1,6 @@
 // Follows what she types in a cell into the book, on Days and Plan.
-import ./driver { Driver, alt_x, click, down, escape, left, right, start_on_saturday }
-import ./fixtures { chicken_and_duck, record, saturday }
+import ./driver { Driver, alt_x, click, delete, down, escape, left, right, start_on_saturday }
+import ./fixtures { chicken_and_duck, days_ago, record, saturday }
 
 test "Down on the last dish enters its figure, and what she types straight on is refused" {
   var driver = start_on_saturday(chicken_and_duck())
@@ -66,4 +66,39 @@ test "so does Right in Price" {
   screen = driver.press("{right.repeat(3)}4.{right}50\r")
   expect screen.contains("[4.?50_]") and screen.contains("such as 4.50")
   expect driver.line_after(escape, "Chicken") == "Chicken rice 60 52 2.00 [4.00] 8 $208.00"
+}
+
+test "once she has done something else, what she types is a new figure" {
+  var driver = start_on_saturday(chicken_and_duck())
+  _ = driver.press("12{left}{each(escape, "\x7f", delete, "u", "rr", "{right}{left}", "[]", "pd")}")
+  expect driver.line_after("7\r", "Chicken") == "Chicken rice 7 [-] 2.00 5.00"
+}
+
+test "after an arrow that went nowhere, a key that changes nothing doesn't start a new figure" {
+  var driver = start_on_saturday(chicken_and_duck())
+  expect driver.press("12{left}{each("t", "d", "]", "x", alt_x, left)}0").contains("[12?0_]")
+}
+
+test "a click or the wheel that reaches another dish enters the figure, and starts a new one" {
+  var driver = start_on_saturday(chicken_and_duck())
+  _ = driver.press("60{each(click(40, 7), "\x1b[<65;40;6M")}52\r")
+  expect driver.app.book.dishes.map(dish => dish.entries[saturday].prepared) == [60, 52]
+}
+
+test "an Escape that comes with a click still drops the figure" {
+  var driver = start_on_saturday(chicken_and_duck())
+  expect driver.line_after("60\x1b{click(40, 7)}", "Duck") == "Duck rice [-] - - -"
+  expect driver.app.book.value == chicken_and_duck()
+}
+
+test "outside a figure, Escape and a quick second key are two keys" {
+  var driver = start_on_saturday(chicken_and_duck())
+  expect driver.line_after("mc5\x1bd\x1b60\r", "Chicken") == "Chicken rice 60 [-] 2.00 5.00"
+}
+
+test "the morning after, Escape answers the question, and she can type over the last figure" {
+  var driver = start_on_saturday(chicken_and_duck())
+  _ = driver.press("12{left}")
+  driver.app.set_today(days_ago(-2))
+  expect driver.line_after("{each(escape, "\x1b")}7\r", "Chicken") == "Chicken rice 7 [-] 2.00 5.00"
 }

@@ -75,6 +75,7 @@ fn shortened(typed: Str) -> Text {
 }
 
 pub fn typing_keys(edit app: App) {
+  escape_or_alt(edit app)
   for char in app.screen.figure_chars.chars { bind(edit app, :char(char), :type_char(char)) }
   bind(edit app, :backspace, :backspace)
   bind(edit app, :escape, :cancel)
@@ -95,11 +96,44 @@ pub fn typing_keys(edit app: App) {
   })
 }
 
+// A terminal sends Alt-x as Escape and x together. So inside a figure, Escape only drops it if no
+// key came with it.
+fn escape_or_alt(edit app: App) {
+  ui.intercept_keys(event => {
+    if event is :key(:escape, :plain) and app.is_in_figure() {
+      app.is_escape_held = true
+      return true
+    }
+
+    if not replace(edit app.is_escape_held, false) { return false }
+    app.interrupt()
+
+    // The key does nothing else, but a digit mustn't go unseen, and Ctrl-C still quits.
+    not (event is :key(:char('0'..='9'), :plain) | :key(_, :ctrl))
+  })
+
+  if not app.is_escape_held { return }
+  var is_alone = ui.after("escape", 1ms)
+  ui.on_event(_ => {
+    is_alone = true
+    false
+  })
+
+  if is_alone {
+    app.is_escape_held = false
+    app.act(:cancel)
+  }
+}
+
 // Keeps the digits on either side of a key with no use from running together. Call it after the
 // keys that have one.
 pub fn stray_keys(edit app: App) {
   ui.on_event(event => {
-    char = printable(event) else return false
+    char = printable(event) else {
+      app.interrupt()
+      return false
+    }
+
     if app.typed.is_empty() { return false }
     app.act(:type_char(char))
     true

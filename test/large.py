@@ -67,6 +67,11 @@ def check(name, capacity, batch, most, limit=None):
         press(b"p", b"Limits cost" if limit else b"Suggest")
         press(b"s", b"Saved")
         press(b"7", b"7_")
+
+        # However long the plan takes between the bytes, Alt-x isn't taken for Escape.
+        if not limit:
+            press(b"1\x1bx0", b"?0_")
+            press(b"\x7f\x7f\x7f", b"7_")
         os.write(keyboard, b"q")
         try:
             while select.select([keyboard], [], [], 60)[0] and os.read(keyboard, 65536):
