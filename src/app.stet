@@ -163,6 +163,22 @@ spec fn keeps_other_figures(before: App, action: Action, after: Book) -> Bool {
     }
 }
 
+// Each dish's entry for the day is as it was, or has just a new Prepared.
+spec fn only_fills_in(before: Book, after: Book, date: Date) -> Bool {
+  after.dishes.size == before.dishes.size and every at, dish in before.dishes {
+    has_only_new_prepared(dish, after.dishes[at], date)
+      or after.dishes[at].entries.get(date) == dish.entries.get(date)
+  }
+}
+
+// The key that saves a list first enters what she was typing.
+proof fn list_keeps_other_figures(before: App, entered: Book, after: Book) {
+  require keeps_other_figures(before, :save_list, entered)
+  require keeps_sales_and_other_days(entered, after, before.plan_day)
+  require only_fills_in(entered, after, before.plan_day)
+  claim keeps_other_figures(before, :save_list, after)
+}
+
 // She's in the middle of a cell or a dialog.
 spec fn has_begun(app: App) -> Bool { not app.typed.is_empty() or app.dialog is not none }
 
@@ -306,7 +322,11 @@ fn App.apply(edit self, action: Action) {
     :enter => if has_dish { @advance() }
     :erase => if has_dish { @erase() }
     :add_batches(step) => if has_dish and @screen == :plan { @add_batches(step) }
-    :save_list => if has_dish { @save_list() }
+    :save_list => if has_dish {
+      spec entered = @book.value
+      @save_list()
+      proof list_keeps_other_figures(old self, entered, @book.value)
+    }
     :add_dish => @dialog = :dish(DishForm {})
     :edit_dish => if has_dish { @dialog = :dish(form_for(@row, @book.dishes[@row].recipe)) }
     :remove_dish => if has_dish { @dialog = :removal }
@@ -465,6 +485,7 @@ fn App.save_list(edit self) {
 
   // **Saving a list changes no other day's figures, and none of a dish whose sales are entered.**
   claim keeps_sales_and_other_days(old @book.value, @book.value, @plan_day)
+  claim only_fills_in(old @book.value, @book.value, @plan_day)
 
   // **One undo takes back all of it,** and there's nothing more to undo if no figure changed.
   claim if @book.value == old @book.value {
