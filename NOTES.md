@@ -29,7 +29,7 @@
 - Menu counts a dish's sellouts over its latest 30 days of any kind, up to and including today, on which the stall was open, some was prepared and the sales were entered.
 - A dish often sold out if it has five or more similar days, and more than half but not all of them sold out. Once the best mix is chosen, each such dish, in menu order, gets one batch more if that fits the room that's left to share, even if it isn't expected to pay. It gets none if its suggestion is nothing, or is already more than the most that it sold on a similar day.
 - Portions go up to 9,999, and a cost or a price up to $999.99. Two dishes can't have the same name.
-- A figure of more than six characters is refused, and a cell shows just the end of one that's over nine. Only a digit begins a figure, or on Days a point, a comma or a minus sign. Inside a figure, `r`, `h`, `c`, `t` and `u` are stray keys, and so are `d` on Days and `p` on Plan. A dish's name is shortened to make room for the figures beside it.
+- A figure of more than six characters is refused, and a cell shows just the end of one that's over nine. Only a digit begins a figure, or on Days a point, or a comma or a minus sign, which has it refused. Inside a figure, `r`, `h`, `c`, `t` and `u` are stray keys, and so are `d` on Days and `p` on Plan. A dish's name is shortened to make room for the figures beside it.
 - A key that can't be printed and does nothing, such as Shift-Tab or Alt-x, shows as ? if she types on after it, so that figure is refused too. So do a paste, and any use of the mouse that leaves her in the cell. None of them enters the figure.
 - Once an arrow has entered a figure and left her in its cell, letters have their usual uses again, and Backspace doesn't edit it. Her next digit still comes after a ?, until she moves, makes a change, or presses Enter, Tab, Escape, Backspace or Del.
 - Inside a figure, an Escape that the next key follows within a twentieth of a second, or while the sheet is still busy, is taken for Alt. Anywhere else they're two keys.
