@@ -158,8 +158,6 @@ proof fn mix_carries_over(from: [Line], to: [Line], room: Int) {
 
   spec mix = from.map(line => line.mix_batches)
   claim is_possible(mix, to, room) and earnings_of(mix, to) == mix_earnings(from)
-
-  mix_is_judged_alike(to, from, mix, room)
 }
 
 proof fn reserves_stay_in_order(before: [Line], after: [Line], room: Int) {
