@@ -1,6 +1,7 @@
 import ./book { Portions }
-import ./driver { Driver, delete, down, escape, left, right, up }
+import ./driver { Driver }
 import ./fixtures { days_ago, dishes_with, friday, record, two_dishes, usual_history }
+import ./keys { backspace, delete, down, escape, left, right, up }
 
 test "a day is entered with digits and Enter alone" {
   var driver = Driver.new(two_dishes())
@@ -33,7 +34,7 @@ test "a figure that's refused stays in its cell, to be corrected" {
   screen = driver.press("60\r611{each("\r", down, "[", "m", "q")}")
   expect screen.contains("more than you prepared") and screen.contains("[611_]")
   expect not driver.session.has_quit()
-  expect driver.line_after("\x7f\x7f\r", "Laksa") == "Laksa 60 6 2.00 5.00 54 $30.00"
+  expect driver.line_after("{backspace}{backspace}\r", "Laksa") == "Laksa 60 6 2.00 5.00 54 $30.00"
 }
 
 test "what was typed belongs to the day and dish that it was typed for" {
@@ -136,7 +137,7 @@ test "portions with a space are refused" {
 
 test "a stray key is ignored before she has begun, and can be rubbed out after" {
   var driver = Driver.new(two_dishes())
-  expect driver.line_after("x; 6é\x7f0\r", "Laksa") == "Laksa 60 [-] 2.00 5.00"
+  expect driver.line_after("x; 6é{backspace}0\r", "Laksa") == "Laksa 60 [-] 2.00 5.00"
   expect driver.press("u;").contains("Undone.")
 }
 
@@ -144,7 +145,8 @@ test "an arrow with nowhere to go only matters inside a figure" {
   var driver = Driver.new(two_dishes())
   expect driver.line_after("60{up}\r52\r", "Laksa") == "Laksa 60 52 2.00 5.00 8 $260.00"
   expect driver.press("50{down}45").contains("[50?45_]")
-  expect driver.line_after("\x7f\x7f\x7f\x7f{down}\x7f45\r", "Otah") == "Otah 45 [-] 0.50 1.50"
+  expect driver.line_after("{backspace.repeat(4)}{down}{backspace}45\r", "Otah")
+    == "Otah 45 [-] 0.50 1.50"
 }
 
 // A dish's figures at closing time, and whether its Prepared was entered before then.

@@ -3,23 +3,9 @@ import extra/term_ui as ui
 import ./app { App }
 import ./book { Book }
 import ./fixtures { friday, saturday }
+import ./keys { pause }
 import ./mouse
 import ./view
-
-// Among the keys, this stands for a moment with no key, which is what tells Escape from Alt.
-const pause = "\x00"
-
-pub const up = "\x1b[A"
-pub const down = "\x1b[B"
-pub const right = "\x1b[C"
-pub const left = "\x1b[D"
-pub const delete = "\x1b[3~"
-pub const alt_x = "\x1bx"
-pub const escape = "\x1b{pause}"
-pub const clear_field = "\x15"
-
-// Columns and rows count from 1, as a terminal's do.
-pub fn click(column: Int, row: Int) -> Text { "\x1b[<0;{column};{row}M\x1b[<0;{column};{row}m" }
 
 pub data Driver { app: App, session: ui.Session }
 

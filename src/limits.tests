@@ -1,9 +1,10 @@
 // What a limit on selling out does to the Plan screen and the prep list.
 import ./book { Book, Limit, Portions, Recipe }
-import ./driver { Driver, down }
+import ./driver { Driver }
 import ./fixtures {
   best_day_sold_out, dishes_with, nearly_all_sellouts, record_saturdays, usual_history, with_limits,
 }
+import ./keys { down }
 
 fn planning(book: Book, limits: [Limit?]) -> Driver {
   var driver = Driver.new(with_limits(book, limits))

@@ -1,9 +1,10 @@
 // Tries small random stalls with limits against a search of every mix, and against the screen.
 import ./book { Book, Dish, Dollars, Limit, Portions, Recipe }
 import ./demand { Demand, certain }
-import ./driver { Driver, down, escape }
+import ./driver { Driver }
 import ./explanation
 import ./fixtures { record_saturdays, saturday }
+import ./keys { down, escape }
 import ./plan { Line }
 
 type Small = Int where 0 <= it <= 20

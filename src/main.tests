@@ -8,8 +8,8 @@ import server/scenarios {
 import tasks
 import time
 import ./book { Book }
-import ./driver { alt_x, down, right }
 import ./fixtures { chicken_and_duck, five_saturdays, saturday }
+import ./keys { Mouse, alt, bare_escape, ctrl_c, down, legacy_wheel_up, right }
 
 fn screen(program: HostProcess) -> Text {
   var pane = tui.Pane.new(80, 24, 0)
@@ -50,7 +50,7 @@ test "what's entered is there at the next start, however the program ended" with
         expect first.wait_for_exit(1s) == 0
       }
       "interrupt" => {
-        first.type_text("\x03")
+        first.type_text(ctrl_c)
         expect first.wait_for_exit(1s) == 130
       }
       "term" => first.signal(:term)
@@ -273,7 +273,7 @@ test "the day changes at her own midnight" with scenarios {
     press(program, "", "It's now Tuesday 2 March.")
 
     // Without the space, the two keys would begin a terminal's reply.
-    press(program, "\x1b ]", "Tuesday 2 Mar 2027, today")
+    press(program, "{bare_escape} ]", "Tuesday 2 Mar 2027, today")
   })
 }
 
@@ -283,7 +283,7 @@ test "a sheet that's left open overnight moves on to the new day" with scenarios
     press(program, "250\rnLaksa\r2\r4.5\r10\rd", ", today")
     _ = tasks.sleep(24h + 1m)
     press(program, "", ", yesterday")
-    press(program, "\x1b ]", ", today")
+    press(program, "{bare_escape} ]", ", today")
   })
 }
 
@@ -358,8 +358,8 @@ test "Down enters the last dish's sales, so closing the terminal doesn't lose th
 test "the terminal's Alt-x and wheel show in a figure, and its Escape drops that" with scenarios {
   scenarios.run(main, autostart: false, () => {
     program = start_with_history()
-    press(program, "12{each(alt_x, "\x1b[<64;40;6M", "\x1b[M`H&")}0\r", "[12?0_]")
-    press(program, "\x1b", "[-]")
+    press(program, "12{each(alt("x"), Mouse.wheel_up.at(40, 6), legacy_wheel_up)}0\r", "[12?0_]")
+    press(program, bare_escape, "[-]")
     expect saved_book() == chicken_and_duck()
   })
 }
@@ -427,8 +427,8 @@ test "an Escape that wakes the computer doesn't answer a question that she hasn'
     program = start_on_friday()
     press(program, "60\r52\r", "52 of 60")
     move_clock(24h)
-    press(program, "\x1b", "It's now Saturday 9 January.")
-    program.type_text("\x1b")
+    press(program, bare_escape, "It's now Saturday 9 January.")
+    program.type_text(bare_escape)
     expect becomes_true(1s, () => not screen(program).contains("It's now"))
 
     // She isn't asked again until the next midnight.

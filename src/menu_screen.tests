@@ -1,6 +1,7 @@
 import ./book { Book }
-import ./driver { Driver, clear_field, delete, escape, up }
+import ./driver { Driver }
 import ./fixtures { days_ago, record, saturday, two_dishes }
+import ./keys { clear_field, delete, escape, up }
 
 fn with_two_dishes() -> Driver {
   var driver = Driver.new(Book { capacity: 200 })

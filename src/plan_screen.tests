@@ -1,9 +1,10 @@
 import ./book { Book, Dish, Portions, Recipe }
-import ./driver { Driver, delete, down, escape }
+import ./driver { Driver }
 import ./fixtures {
   days_ago, dishes_with, five_saturdays, friday, nearly_all_sellouts, record_saturdays, saturday,
   two_dishes, usual_history,
 }
+import ./keys { delete, down, escape }
 
 fn planning() -> Driver {
   var driver = Driver.new(five_saturdays())

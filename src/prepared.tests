@@ -1,10 +1,11 @@
 // Follows a saved list into that day's Prepared.
 import time { Date }
 import ./book { Dish, Entry, Portions, Recipe }
-import ./driver { Driver, clear_field, down, right, start_on_saturday }
+import ./driver { Driver, start_on_saturday }
 import ./fixtures {
   chicken_and_duck, days_ago, dishes_with, friday, record, saturday, usual_history,
 }
+import ./keys { clear_field, down, right }
 import ./plan
 
 fn prepared_on(driver: Driver, date: Date) -> Text {

@@ -1,6 +1,7 @@
 // Follows what she types in a cell into the book, on Days and Plan.
-import ./driver { Driver, alt_x, click, delete, down, escape, left, right, start_on_saturday }
+import ./driver { Driver, start_on_saturday }
 import ./fixtures { chicken_and_duck, days_ago, record, saturday }
+import ./keys { Mouse, alt, backspace, bare_escape, click, delete, down, escape, left, right }
 
 test "Down on the last dish enters its figure, and what she types straight on is refused" {
   var driver = start_on_saturday(chicken_and_duck())
@@ -26,7 +27,8 @@ test "correcting a day downwards doesn't join Prepared and Sold" {
 test "a Prepared below Sold says to correct Sold first, and Backspace can correct it" {
   var driver = sold_52_of_60()
   expect driver.press("45\r").contains("correct Sold first")
-  expect driver.line_after("\x7f\x7f55\r", "Chicken") == "Chicken rice 55 [52] 2.00 5.00 3 $260.00"
+  expect driver.line_after("{backspace}{backspace}55\r", "Chicken")
+    == "Chicken rice 55 [52] 2.00 5.00 3 $260.00"
   expect not driver.press("56\r").contains("correct Sold first")
 }
 
@@ -51,7 +53,7 @@ test "a cost that begins with a comma is refused" {
 }
 
 test "Alt-x or a click on the same dish doesn't make another figure" {
-  expect_refused("12{alt_x}0", "12?0")
+  expect_refused("12{alt("x")}0", "12?0")
   expect_refused("60{click(40, 6)}52", "60?52")
 }
 
@@ -70,35 +72,39 @@ test "so does Right in Price" {
 
 test "once she has done something else, what she types is a new figure" {
   var driver = start_on_saturday(chicken_and_duck())
-  _ = driver.press("12{left}{each(escape, "\x7f", delete, "u", "rr", "{right}{left}", "[]", "pd")}")
+  _ = driver.press(
+    "12{left}{each(escape, backspace, delete, "u", "rr", "{right}{left}", "[]", "pd")}"
+  )
   expect driver.line_after("7\r", "Chicken") == "Chicken rice 7 [-] 2.00 5.00"
 }
 
 test "after an arrow that went nowhere, a key that changes nothing doesn't start a new figure" {
   var driver = start_on_saturday(chicken_and_duck())
-  expect driver.press("12{left}{each("t", "d", "]", "x", alt_x, left)}0").contains("[12?0_]")
+  expect driver.press("12{left}{each("t", "d", "]", "x", alt("x"), left)}0").contains("[12?0_]")
 }
 
 test "a click or the wheel that reaches another dish enters the figure, and starts a new one" {
   var driver = start_on_saturday(chicken_and_duck())
-  _ = driver.press("60{each(click(40, 7), "\x1b[<65;40;6M")}52\r")
+  _ = driver.press("60{each(click(40, 7), Mouse.wheel_down.at(40, 6))}52\r")
   expect driver.app.book.dishes.map(dish => dish.entries[saturday].prepared) == [60, 52]
 }
 
 test "an Escape that comes with a click still drops the figure" {
   var driver = start_on_saturday(chicken_and_duck())
-  expect driver.line_after("60\x1b{click(40, 7)}", "Duck") == "Duck rice [-] - - -"
+  expect driver.line_after("60{bare_escape}{click(40, 7)}", "Duck") == "Duck rice [-] - - -"
   expect driver.app.book.value == chicken_and_duck()
 }
 
 test "outside a figure, Escape and a quick second key are two keys" {
   var driver = start_on_saturday(chicken_and_duck())
-  expect driver.line_after("mc5\x1bd\x1b60\r", "Chicken") == "Chicken rice 60 [-] 2.00 5.00"
+  expect driver.line_after("mc5{bare_escape}d{bare_escape}60\r", "Chicken")
+    == "Chicken rice 60 [-] 2.00 5.00"
 }
 
 test "the morning after, Escape answers the question, and she can type over the last figure" {
   var driver = start_on_saturday(chicken_and_duck())
   _ = driver.press("12{left}")
   driver.app.set_today(days_ago(-2))
-  expect driver.line_after("{each(escape, "\x1b")}7\r", "Chicken") == "Chicken rice 7 [-] 2.00 5.00"
+  expect driver.line_after("{each(escape, bare_escape)}7\r", "Chicken")
+    == "Chicken rice 7 [-] 2.00 5.00"
 }

@@ -1,7 +1,11 @@
 import unicode
 import ./book { Book, Dollars, Portions }
-import ./driver { Driver, clear_field, click, delete, down, escape, left, right, up }
+import ./driver { Driver }
 import ./fixtures { days_ago, dishes_with, five_saturdays, friday, record, saturday, two_dishes }
+import ./keys {
+  Mouse, alt, backspace, clear_field, click, ctrl_a, delete, direction_mark, down, escape, f5, home,
+  keypad_5, left, page_down, pasted_zero, right, shift_tab, up,
+}
 
 test "u undoes a change on any screen" {
   var driver = Driver.new(five_saturdays())
@@ -70,8 +74,8 @@ test "no other key or click does anything until she answers" (char: Char, column
   asked = driver.press("")
   if char is not 't' | 'q' { driver.session.send_event(:key(:char(char), :plain)) }
   expect driver.press("80\r\tcrhu[]+-sndpm{delete}y{down}") == asked
-  for place in ["5;5", "5;6", "5;7", "{column % 80 + 1};{row % 24 + 1}"] {
-    expect driver.press("\x1b[<0;{place}M\x1b[<0;{place}m\x1b[<65;{place}M") == asked
+  for (x, y) in [(5, 5), (5, 6), (5, 7), (Int(column) % 80 + 1, Int(row) % 24 + 1)] {
+    expect driver.press("{click(x, y)}{Mouse.wheel_down.at(x, y)}") == asked
   }
 
   expect driver.app.revision == 1 and driver.app.row == 0 and not driver.session.has_quit()
@@ -95,7 +99,7 @@ test "inside a figure, t doesn't answer the question, and no letter marks a day"
 test "the question waits while a figure is refused, and dropping that doesn't answer it" {
   var driver = at_midnight_after("60\r6")
   expect not driver.press("1\r").contains(question)
-  expect driver.press(each(escape, delete, "\x7f\x7f")).contains(question)
+  expect driver.press(each(escape, delete, "{backspace}{backspace}")).contains(question)
   expect driver.app.revision == 1
 }
 
@@ -219,25 +223,17 @@ test "a figure is stored as the number that she typed, or else refused" (
     ""
   }
 
-  keys = "{start}{"0".repeat(zeros)}{number}"
+  figure = "{start}{"0".repeat(zeros)}{number}"
   var driver = at_cell(place)
   before = copy driver.app.book.value
-  screen = driver.press("{keys}\r")
-  if start.is_empty() and keys.size <= 6 {
+  screen = driver.press("{figure}\r")
+  if start.is_empty() and figure.size <= 6 {
     expect driver.app.book.value == with_figure(before, place, 0, Portions(number))
   } else {
     expect driver.app.book.value == before and not driver.app.warning.is_empty()
-    expect screen.contains("{keys.last_bytes(8)}_]")
+    expect screen.contains("{figure.last_bytes(8)}_]")
   }
 }
-
-const shift_tab = "\x1b[Z"
-const home = "\x1b[H"
-const page_down = "\x1b[6~"
-const f5 = "\x1b[15~"
-const ctrl_a = "\x01"
-const pasted_zero = "\x1b[200~0\x1b[201~"
-const direction_mark = "\u{200f}"
 
 test "the digits around a key that does nothing don't run together" {
   place = each(Place.all)
@@ -248,19 +244,9 @@ test "the digits around a key that does nothing don't run together" {
   }
 }
 
-const keypad_5 = "\x1b[E"
-
 type Printable = u8 where ' ' <= it <= '~'
 type Column = Int where 1 <= it <= 80
 type Row = Int where 1 <= it <= 24
-
-table Mouse    | code: Int {
-  left_button  | 0
-  right_button | 2
-  wheel_up     | 64
-  wheel_down   | 65
-  ctrl_wheel   | 81
-}
 
 // Something that leaves her in the same cell, if there's one dish.
 type Slip =
@@ -272,7 +258,7 @@ type Slip =
   | mouse(Mouse, Column, Row)
 
 fn keys_for(slip: Slip, place: Place) -> Text {
-  useless = [shift_tab, home, page_down, f5, ctrl_a, pasted_zero, keypad_5, "\x1b\r", "\x1b{down}"]
+  useless = [shift_tab, home, page_down, f5, ctrl_a, pasted_zero, keypad_5, alt("\r"), alt(down)]
   match slip {
     :sideways => match place {
       :prepared => left
@@ -282,8 +268,8 @@ fn keys_for(slip: Slip, place: Place) -> Text {
     :upwards => up
     :downwards => down
     :useless(choice) => useless[choice % useless.size]
-    :alt(key) => "\x1b{Char(key)}"
-    :mouse(mouse, column, row) => "\x1b[<{mouse.code};{column};{row}M"
+    :alt(key) => alt("{Char(key)}")
+    :mouse(mouse, column, row) => mouse.at(column, row)
   }
 }
 
@@ -314,8 +300,7 @@ test "a click or the wheel is noticed anywhere along the dish's row, even betwee
   mouse = each(Mouse.left_button, Mouse.wheel_down)
   var driver = at_cell(place)
   for column in 1..=80 {
-    keys = keys_for(:mouse(mouse, column, 6), place)
-    expect driver.press("{escape}6{keys}5").contains("[6?5_]")
+    expect driver.press("{escape}6{mouse.at(column, 6)}5").contains("[6?5_]")
   }
 }
 
