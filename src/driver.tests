@@ -3,7 +3,7 @@ import extra/term_ui as ui
 import ./app { App }
 import ./book { Book }
 import ./fixtures { friday, saturday }
-import ./keys { pause }
+import ./keys { escape, pause }
 import ./mouse
 import ./view
 
@@ -15,6 +15,13 @@ pub fn Driver.new(take book: Book) -> Driver {
 
 pub fn start_on_saturday(book: Book) -> Driver {
   Driver { ..Driver.new(book), app: App.new(book, saturday) }
+}
+
+// Opens Plan, on tomorrow. A stall with no capacity starts in a dialog, which Escape closes.
+pub fn start_on_plan(book: Book) -> Driver {
+  var driver = Driver.new(book)
+  expect driver.press("{escape}p").contains("Saturday 9 Jan 2027, tomorrow")
+  driver
 }
 
 // Types the keys, and returns the text on the screen.
@@ -37,5 +44,17 @@ pub fn Driver.line_after(edit self, keys: Str, label: Str) -> Text {
   screen = @press(keys)
   line =
     screen.lines().first_where(each => each.contains(label)) else panic("no {label} in\n{screen}")
-  line.words().list().join(" ")
+  squeezed(line)
 }
+
+// Types the keys, and returns the screen's words, however they're wrapped.
+pub fn Driver.words_after(edit self, keys: Str) -> Text { squeezed(@press(keys)) }
+
+// Presses s, and returns the text of the prep list.
+pub fn Driver.saved_list(edit self) -> Text {
+  _ = @press("s")
+  (@app.list_to_save.take() else panic("there's no list")).to_text()
+}
+
+// Leaves one space between each two words.
+pub fn squeezed(text: Str) -> Text { text.words().list().join(" ") }

@@ -1,10 +1,10 @@
 // Tries small random stalls with limits against a search of every mix, and against the screen.
 import ./book { Book, Dish, Dollars, Limit, Portions, Recipe }
 import ./demand { Demand, certain }
-import ./driver { Driver }
+import ./driver { squeezed, start_on_plan }
 import ./explanation
 import ./fixtures { record_saturdays, saturday }
-import ./keys { down, escape }
+import ./keys { down }
 import ./plan { Line }
 
 type Small = Int where 0 <= it <= 20
@@ -102,19 +102,12 @@ test "the advice owns up exactly when the mix has a batch that doesn't pay" (
   }
 }
 
-// A stall with no capacity starts in a dialog, which Escape closes.
-fn planning(book: Book) -> Driver {
-  var driver = Driver.new(book)
-  _ = driver.press("{escape}p")
-  driver
-}
-
 test "every limit is met, or flagged on both Plan and the list" (
   trades: [Trade; 3],
   room: Small,
   typed: [Small?; 3],
 ) {
-  var driver = planning(stall(trades, room))
+  var driver = start_on_plan(stall(trades, room))
   for portions in typed {
     _ = driver.press("{portions.map(digits => "{digits}") else ""}\r")
   }
@@ -141,14 +134,14 @@ fn panel_words(screen: Str, columns: Size) -> Text {
     for char in row.char_list()[2..3 + columns] { text.push_char(char) }
   }
 
-  text.words().list().join(" ")
+  squeezed(text)
 }
 
 test "with a long menu, the panel has the whole of the advice and the limit" (
   trades: [Trade; 6],
   room: Small,
 ) {
-  var driver = planning(stall(trades, room, scale: 150))
+  var driver = start_on_plan(stall(trades, room, scale: 150))
   for at in 0..trades.size {
     screen = driver.press(if at == 0 { "" } else { down })
     line = driver.app.plan.lines[at]

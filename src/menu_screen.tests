@@ -3,7 +3,7 @@ import ./driver { Driver }
 import ./fixtures { days_ago, record, saturday, two_dishes }
 import ./keys { clear_field, delete, escape, up }
 
-fn with_two_dishes() -> Driver {
+fn after_adding_laksa_and_satay() -> Driver {
   var driver = Driver.new(Book { capacity: 200 })
   _ = driver.press("nLaksa\r2\r4.5\r10\rnSatay\r.3\r.8\r50\r")
   driver
@@ -18,20 +18,20 @@ test "a new stall is asked for its capacity, and then for a dish" {
 }
 
 test "a dish is added and changed" {
-  var driver = with_two_dishes()
+  var driver = after_adding_laksa_and_satay()
   expect driver.line_after("", "Satay") == "Satay 0.30 0.80 50 none -"
   expect driver.line_after("{up}\r\r\r{clear_field}5\r\r", "Laksa") == "Laksa 2.00 5.00 10 none -"
 }
 
 test "a dish that's refused stays in its dialog, and Escape drops it" {
-  var driver = with_two_dishes()
+  var driver = after_adding_laksa_and_satay()
   expect driver.press("nlaksa\r1\r2\r3\r").contains("already has that name")
   expect not driver.press(escape).contains("New dish")
   expect driver.app.book.dishes.size == 2
 }
 
 test "a dish is removed only after y" {
-  var driver = with_two_dishes()
+  var driver = after_adding_laksa_and_satay()
   expect driver.press(delete).contains("Satay and all of its history")
   expect driver.press(escape).contains("Satay")
   expect not driver.press("{delete}y").contains("Satay")
@@ -39,7 +39,7 @@ test "a dish is removed only after y" {
 }
 
 test "a limit is a whole percent from 1 to 99, for the selected dish alone" {
-  var driver = with_two_dishes()
+  var driver = after_adding_laksa_and_satay()
   expect driver.press("l{each("0", "100", "12.5", "2o")}\r").contains("A limit is a whole number")
   expect driver.app.book.dishes.all(dish => dish.limit is none)
   expect driver.line_after("{clear_field}20\r", "Satay") == "Satay 0.30 0.80 50 20% -"
@@ -47,7 +47,7 @@ test "a limit is a whole percent from 1 to 99, for the selected dish alone" {
 }
 
 test "Escape keeps a limit, a blank removes it, and u brings it back" {
-  var driver = with_two_dishes()
+  var driver = after_adding_laksa_and_satay()
   expect driver.press("l20\rl").contains("The limit for Satay is now: 20%")
   expect driver.line_after("5{escape}", "Satay").contains("20%")
   expect driver.line_after("l\r", "Satay").contains("none")
@@ -55,7 +55,7 @@ test "Escape keeps a limit, a blank removes it, and u brings it back" {
 }
 
 test "l does nothing with no dishes, or on another screen" {
-  var empty = Driver.new(Book { capacity: 200 }), driver = with_two_dishes()
+  var empty = Driver.new(Book { capacity: 200 }), driver = after_adding_laksa_and_satay()
   _ = empty.press("l")
   _ = driver.press(each("dl", "pl"))
   expect empty.app.dialog is none and driver.app.dialog is none

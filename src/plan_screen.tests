@@ -1,19 +1,13 @@
 import ./book { Book, Dish, Portions, Recipe }
-import ./driver { Driver }
+import ./driver { Driver, start_on_plan }
 import ./fixtures {
   days_ago, dishes_with, five_saturdays, friday, nearly_all_sellouts, record_saturdays, saturday,
   two_dishes, usual_history,
 }
 import ./keys { delete, down, escape }
 
-fn planning() -> Driver {
-  var driver = Driver.new(five_saturdays())
-  expect driver.press("p").contains("Saturday 9 Jan 2027, tomorrow")
-  driver
-}
-
 test "the plan starts from the suggestions" {
-  var driver = planning()
+  var driver = start_on_plan(five_saturdays())
   expect driver.line_after("", "Laksa") == "Laksa 5 days 60 [60] 60% 6 $270"
   expect driver.line_after("", "Otah") == "Otah all sold out try 75 75 0-100% 0-25 $75-113"
   expect driver.line_after("", "portions") == "135 of 200 portions"
@@ -22,33 +16,33 @@ test "the plan starts from the suggestions" {
 }
 
 test "the forecast follows each digit, in whole batches" {
-  var driver = planning()
+  var driver = start_on_plan(five_saturdays())
   expect driver.line_after("7", "Laksa") == "Laksa 5 days 60 [7_] 100% 0 $50"
   expect driver.line_after("5", "Laksa") == "Laksa 5 days 60 [75_] 20% 20 $300"
   expect driver.line_after("\r", "Laksa") == "Laksa 5 days 60 80 20% 20 $300"
 }
 
 test "what's being typed counts for the selected dish alone" {
-  var driver = planning()
+  var driver = start_on_plan(five_saturdays())
   expect driver.line_after("{down}30", "Otah") == "Otah all sold out try 75 [30_] 100% 0 $75"
   expect driver.line_after("", "Laksa") == "Laksa 5 days 60 60 60% 6 $270"
 }
 
 test "Escape and Delete go back to the suggestion" {
-  var driver = planning()
+  var driver = start_on_plan(five_saturdays())
   expect driver.line_after(each("75{escape}", "75\r\r{delete}"), "Laksa")
     == "Laksa 5 days 60 [60] 60% 6 $270"
 }
 
 test "plus and minus step by a batch, even from a quantity that's being typed" {
-  var driver = planning()
+  var driver = start_on_plan(five_saturdays())
   expect driver.line_after("++-", "Laksa").contains("[70] 40%")
   expect driver.line_after("15+", "Laksa").contains("[30] 100%")
   expect driver.line_after("----", "Laksa").contains("[0] -")
 }
 
 test "going over the capacity is shown" {
-  var driver = planning()
+  var driver = start_on_plan(five_saturdays())
   expect driver.line_after("130", "portions") == "205 of 200 portions 5 over capacity"
 }
 
@@ -80,7 +74,7 @@ test "thin history has no suggestion or forecast" {
 }
 
 test "the plan follows the marks, the day and the menu" {
-  var driver = planning()
+  var driver = start_on_plan(five_saturdays())
   expect driver.line_after("r", "Laksa").contains("too thin")
   expect driver.line_after("r[", "Laksa").contains("too thin")
   expect driver.line_after("tmc50\rp", "portions") == "50 of 50 portions"
@@ -88,7 +82,7 @@ test "the plan follows the marks, the day and the menu" {
 }
 
 test "the panel explains the selected dish" {
-  var driver = planning()
+  var driver = start_on_plan(five_saturdays())
   screen = driver.press(down)
   expect screen.contains("Otah on dry Saturdays") and screen.contains("Always sold out")
   expect screen.contains("50+ 50+ 50+ 50+ 50+") and screen.contains("75▲")
@@ -110,7 +104,7 @@ test "the last dish of a long menu is flagged too" {
 }
 
 test "s saves the quantity that's being typed, but not for a day that has passed" {
-  var driver = planning()
+  var driver = start_on_plan(five_saturdays())
   expect driver.press("[[s").contains("That day has passed") and driver.app.list_to_save is none
   expect driver.press("t130s").contains("Not saved") and driver.app.list_to_save is none
   _ = driver.press("{escape}85s")
@@ -118,14 +112,14 @@ test "s saves the quantity that's being typed, but not for a day that has passed
 }
 
 test "a list can be saved on the morning itself" {
-  var driver = planning()
+  var driver = start_on_plan(five_saturdays())
   _ = driver.press("[40\r25s")
   expect driver.app.list_to_save?.date == some(friday)
   expect driver.app.list_to_save?.items.map(item => item.batches) == some([4, 1])
 }
 
 test "a closed day next week takes no quantity, and gets no list" {
-  var driver = planning()
+  var driver = start_on_plan(five_saturdays())
   expect driver.press("]]]]]]]c").contains("Saturday 16 Jan 2027, in 8 days")
   expect driver.press(each("s", "5", "+", delete)).contains("marked closed")
   expect driver.app.list_to_save is none and driver.app.book.dishes == five_saturdays().dishes
@@ -143,31 +137,31 @@ test "a list has its own day's marks, even if today and tomorrow are closed" {
 }
 
 test "the panel names the planned day's weather, and not today's" {
-  var driver = planning()
+  var driver = start_on_plan(five_saturdays())
   expect driver.press("r").contains("Laksa on rainy weekends and holidays")
 }
 
 test "a quantity with a point is refused" {
-  var driver = planning()
+  var driver = start_on_plan(five_saturdays())
   screen = driver.press("4.5\r")
   expect driver.app.book.value == five_saturdays()
   expect screen.contains("[4.5_]") and screen.contains("whole number")
 }
 
 test "Tab enters a quantity, and goes on to the next dish" {
-  var driver = planning()
+  var driver = start_on_plan(five_saturdays())
   _ = driver.press("40\t25\t")
   expect driver.app.book.dishes.map(dish => dish.wanted[saturday]) == [40, 25]
 }
 
 test "a quantity with a stray key gets no forecast of its own, and no list" {
-  var driver = planning()
+  var driver = start_on_plan(five_saturdays())
   expect driver.line_after("4 ", "Laksa") == "Laksa 5 days 60 [4 _] 60% 6 $270"
   expect driver.press("s").contains("whole number") and driver.app.list_to_save is none
 }
 
 test "a quantity that's too long gets no forecast of its own" {
-  var driver = planning()
+  var driver = start_on_plan(five_saturdays())
   expect driver.line_after("000004", "Laksa") == "Laksa 5 days 60 [000004_] 100% 0 $50"
   expect driver.line_after("0", "Laksa") == "Laksa 5 days 60 [0000040_] 60% 6 $270"
   expect driver.press("s").contains("six characters") and driver.app.list_to_save is none
@@ -262,7 +256,7 @@ test "with a long menu, the past sales give way to the whole of the advice" {
 }
 
 test "the panel has the batches that she'd prepare" {
-  var driver = planning()
+  var driver = start_on_plan(five_saturdays())
   for (keys, batches) in [
     ("", "6×10"),
     ("7", "1×10"),

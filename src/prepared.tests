@@ -115,7 +115,7 @@ test "saving today's list neither erases a sellout nor makes one" {
   record(edit book.dishes[0], saturday, 50, 50)
   record(edit book.dishes[1], saturday, 100, 60)
   var driver = start_on_saturday(book)
-  message = words_after(edit driver, "p[s")
+  message = driver.words_after("p[s")
   expect driver.app.list_to_save?.portions() == some([60, 60]) and driver.app.book.value == book
   expect message.contains(
     "Prepared was kept for Chicken rice, Duck rice, whose sales were already entered. 0-9 type"
@@ -153,11 +153,6 @@ test "the plan on screen is current after a save, even if the day has sales" {
   expect driver.app.plan.value == plan.make(driver.app.book.value, driver.app.plan_day)
 }
 
-// The screen's words, however they're wrapped.
-fn words_after(edit driver: Driver, keys: Str) -> Text {
-  driver.press(keys).words().list().join(" ")
-}
-
 test "she's told that Prepared was filled in, and only of the figures that it replaced" {
   var driver = start_on_saturday(chicken_and_duck())
   expect driver.line_after("p[s", "Prepared") == "Prepared was filled in."
@@ -180,7 +175,7 @@ test "she's told of a dish that kept its figures, if its Prepared differs from t
     ""
   }
 
-  expect words_after(edit driver, "p[s")
+  expect driver.words_after("p[s")
     .contains("Prepared was filled in{kept}. It replaced 50 for Duck rice. Press u to undo.")
 }
 
@@ -193,7 +188,7 @@ test "with a long menu, the whole message shows, and names every dish that kept 
   }
 
   var driver = start_on_saturday(book)
-  expect words_after(edit driver, "p[s").contains(
+  expect driver.words_after("p[s").contains(
     "kept for {names[..kept].join(", ")}, whose sales were already entered. "
       + "It replaced 100 for {names[kept]}, 100 for {names[kept + 1]}, 100 for {names[kept + 2]} "
       + "and {17 - kept} more. Press u to undo. 0-9 type"
