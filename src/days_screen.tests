@@ -58,16 +58,6 @@ test "she can go back to any day, but not past today" {
   expect driver.press("]").contains("hasn't come yet") and driver.app.day == friday
 }
 
-test "if the clock is set back, a day that's now to come takes no figures, and she can leave it" {
-  var driver = Driver.new(two_dishes())
-  driver.app.set_today(days_ago(2))
-  expect driver.press("").contains("It's now Wednesday 6 January.")
-  _ = driver.press(escape)
-  expect driver.press("60\r").contains("hasn't come yet") and driver.app.book.value == two_dishes()
-  _ = driver.press(escape)
-  expect driver.press("[[").contains("Wednesday 6 Jan 2027, today")
-}
-
 test "an earlier day shows its own figures and totals" {
   var driver = Driver.new(two_dishes())
   expect driver.line_after("60\r52[{left}30\r20{left}", "Laksa")

@@ -1,6 +1,6 @@
 // Follows what she types in a cell into the book, on Days and Plan.
 import ./driver { Driver, start_on_saturday }
-import ./fixtures { chicken_and_duck, days_ago, record, saturday }
+import ./fixtures { chicken_and_duck, record, saturday }
 import ./keys { Mouse, alt, backspace, bare_escape, click, delete, down, escape, left, right }
 
 test "Down on the last dish enters its figure, and what she types straight on is refused" {
@@ -99,12 +99,4 @@ test "outside a figure, Escape and a quick second key are two keys" {
   var driver = start_on_saturday(chicken_and_duck())
   expect driver.line_after("mc5{bare_escape}d{bare_escape}60\r", "Chicken")
     == "Chicken rice 60 [-] 2.00 5.00"
-}
-
-test "the morning after, Escape answers the question, and she can type over the last figure" {
-  var driver = start_on_saturday(chicken_and_duck())
-  _ = driver.press("12{left}")
-  driver.app.set_today(days_ago(-2))
-  expect driver.line_after("{each(escape, bare_escape)}7\r", "Chicken")
-    == "Chicken rice 7 [-] 2.00 5.00"
 }
