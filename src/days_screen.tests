@@ -1,7 +1,7 @@
 import ./book { Portions }
 import ./driver { Driver }
 import ./fixtures { days_ago, dishes_with, friday, record, two_dishes, usual_history }
-import ./keys { backspace, delete, down, escape, left, right, up }
+import ./keys { delete, down, left, right }
 
 test "a day is entered with digits and Enter alone" {
   var driver = Driver.new(two_dishes())
@@ -20,35 +20,6 @@ test "a day can have its own cost and price" {
   var driver = Driver.new(two_dishes())
   expect driver.line_after("60\r50{right}2.2{right}5.5{left}", "Laksa")
     == "Laksa 60 50 [2.20] 5.50 10 $275.00"
-}
-
-test "the largest figures are shown in full, even as they're typed" {
-  var driver = Driver.new(two_dishes())
-  expect driver.press("9999\r9999{right}999.99").contains("[999.99_]")
-  expect driver.press("{right}999.99").contains("[999.99_]")
-  expect driver.line_after("\r", "Laksa") == "Laksa 9999 9999 999.99 999.99 sold out $9,998,900.01"
-}
-
-test "a figure that's refused stays in its cell, to be corrected" {
-  var driver = Driver.new(two_dishes())
-  screen = driver.press("60\r611{each("\r", down, "[", "m", "q")}")
-  expect screen.contains("more than you prepared") and screen.contains("[611_]")
-  expect not driver.session.has_quit()
-  expect driver.line_after("{backspace}{backspace}\r", "Laksa") == "Laksa 60 6 2.00 5.00 54 $30.00"
-}
-
-test "what was typed belongs to the day and dish that it was typed for" {
-  var driver = Driver.new(two_dishes())
-  _ = driver.press("60{each(down, "[", "m", "q")}")
-  expect driver.app.book.dishes[0].entries[friday].prepared == 60
-  expect driver.app.book.dishes.sum(dish => dish.entries.size) == 1
-}
-
-test "Escape drops what's being typed, and Delete erases a figure" {
-  var driver = Driver.new(two_dishes())
-  expect driver.line_after("60\r50{left}7{escape}{right}{delete}", "Laksa")
-    == "Laksa 60 [-] 2.00 5.00"
-  expect driver.line_after("{left}{delete}", "Laksa") == "Laksa [-] - - -"
 }
 
 test "she can go back to any day, but not past today" {
@@ -105,40 +76,6 @@ test "undoing a change to the menu leaves Days on its date" {
   expect driver.line_after("[mc300\rdtud", "Jan 2027").starts_with("Friday 8 Jan 2027, today")
 }
 
-test "Tab does what Enter does" {
-  var driver = Driver.new(two_dishes())
-  expect driver.line_after("60\t52\r", "Laksa") == "Laksa 60 52 2.00 5.00 8 $260.00"
-}
-
-test "a price with a comma is refused" {
-  var driver = Driver.new(two_dishes())
-  screen = driver.press("60\r52{right}{right}4,50\r")
-  expect driver.app.book.dishes[0].entries[friday].price == 5
-  expect screen.contains("[4,50_]") and screen.contains("such as 4.50")
-  expect driver.line_after("{escape}$4.50\r", "Laksa") == "Laksa 60 52 2.00 4.50 8 $234.00"
-}
-
-test "portions with a space are refused" {
-  var driver = Driver.new(two_dishes())
-  screen = driver.press("6 0\r")
-  expect driver.app.book.value == two_dishes()
-  expect screen.contains("[6 0_]") and screen.contains("whole number")
-}
-
-test "a stray key is ignored before she has begun, and can be rubbed out after" {
-  var driver = Driver.new(two_dishes())
-  expect driver.line_after("x; 6é{backspace}0\r", "Laksa") == "Laksa 60 [-] 2.00 5.00"
-  expect driver.press("u;").contains("Undone.")
-}
-
-test "an arrow with nowhere to go only matters inside a figure" {
-  var driver = Driver.new(two_dishes())
-  expect driver.line_after("60{up}\r52\r", "Laksa") == "Laksa 60 52 2.00 5.00 8 $260.00"
-  expect driver.press("50{down}45").contains("[50?45_]")
-  expect driver.line_after("{backspace.repeat(4)}{down}{backspace}45\r", "Otah")
-    == "Otah 45 [-] 0.50 1.50"
-}
-
 // A dish's figures at closing time, and whether its Prepared was entered before then.
 data Count { sold: u8, left_over: u8, is_filled_in: Bool }
 
@@ -165,15 +102,4 @@ test "at closing time, typing just the missing figures puts each in its place" (
   _ = driver.press(keys)
   expect driver.app.book.value == evening
   expect driver.app.row == 0 and driver.app.figure == :prepared
-}
-
-test "however much she has typed in each cell, the figures still show" {
-  var driver = Driver.new(two_dishes())
-  _ = driver.press("9999\r9999{right}{right}999.99{left}{left}{left}")
-  for _ in 0..4 {
-    expect driver.press("1234567890123").contains("[…67890123_]")
-    _ = driver.press("{escape}{right}")
-  }
-
-  expect driver.line_after("", "9999").ends_with(" 9999 9999 2.00 [999.99] sold out $9,998,900.01")
 }

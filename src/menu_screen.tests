@@ -91,3 +91,17 @@ test "they're the latest 30 up to today, in whatever order they were entered" {
   driver.app.set_today(saturday)
   expect driver.line_after(escape, "Laksa").ends_with(" 11 of 30")
 }
+
+test "a dialog refuses a figure with a stray key inside" {
+  // These are the keys before and after the figure: the capacity, a limit, a cost, a price and a
+  // batch.
+  (before, after) =
+    each(("c", "\r"), ("l", "\r"), ("\r\r", "\r\r\r"), ("\r\r\r", "\r\r"), ("\r\r\r\r", "\r"))
+  for code in 32..127 {
+    stray = Char(u8(code))
+    if stray.is_digit() or stray == '.' { continue }
+    var driver = Driver.new(two_dishes())
+    _ = driver.press("m{before}{clear_field}4{stray}1{after}")
+    expect driver.app.revision == 0 and not driver.app.warning.is_empty()
+  }
+}

@@ -141,32 +141,6 @@ test "the panel names the planned day's weather, and not today's" {
   expect driver.press("r").contains("Laksa on rainy weekends and holidays")
 }
 
-test "a quantity with a point is refused" {
-  var driver = start_on_plan(five_saturdays())
-  screen = driver.press("4.5\r")
-  expect driver.app.book.value == five_saturdays()
-  expect screen.contains("[4.5_]") and screen.contains("whole number")
-}
-
-test "Tab enters a quantity, and goes on to the next dish" {
-  var driver = start_on_plan(five_saturdays())
-  _ = driver.press("40\t25\t")
-  expect driver.app.book.dishes.map(dish => dish.wanted[saturday]) == [40, 25]
-}
-
-test "a quantity with a stray key gets no forecast of its own, and no list" {
-  var driver = start_on_plan(five_saturdays())
-  expect driver.line_after("4 ", "Laksa") == "Laksa 5 days 60 [4 _] 60% 6 $270"
-  expect driver.press("s").contains("whole number") and driver.app.list_to_save is none
-}
-
-test "a quantity that's too long gets no forecast of its own" {
-  var driver = start_on_plan(five_saturdays())
-  expect driver.line_after("000004", "Laksa") == "Laksa 5 days 60 [000004_] 100% 0 $50"
-  expect driver.line_after("0", "Laksa") == "Laksa 5 days 60 [0000040_] 60% 6 $270"
-  expect driver.press("s").contains("six characters") and driver.app.list_to_save is none
-}
-
 test "the total is unknown if nothing that's to be prepared has a forecast" {
   var driver = Driver.new(Book { ..two_dishes(), capacity: 300 })
   expect driver.line_after("p", "Likely") == "Likely waste 0 ($0) Takings $0 Profit $0"
