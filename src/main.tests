@@ -9,7 +9,7 @@ import tasks
 import time
 import ./book { Book }
 import ./fixtures { chicken_and_duck, five_saturdays, saturday }
-import ./keys { Mouse, alt, bare_escape, ctrl_c, down, legacy_wheel_up, right }
+import ./keys { Mouse, alt, bare_escape, clear_field, ctrl_c, down, legacy_wheel_up, right }
 
 fn screen(program: HostProcess) -> Text {
   var pane = tui.Pane.new(80, 24, 0)
@@ -29,6 +29,31 @@ fn start() -> HostProcess {
   program
 }
 
+// Sets up a new stall with one dish, which leaves her on Menu.
+fn start_with_laksa() -> HostProcess {
+  program = start()
+  press(program, "250\rnLaksa\r2\r4.5\r10\r", "4.50")
+  program
+}
+
+// The simulated clock starts on 1 March, and this puts it back to Friday 8 January 2027.
+fn set_clock_to_friday() { move_clock(24h * -52) }
+
+// Leaves her on Friday's Days, with laksa.
+fn start_on_friday() -> HostProcess {
+  set_clock_to_friday()
+  program = start_with_laksa()
+  press(program, "d", "Friday 8 Jan 2027, today")
+  program
+}
+
+// Leaves her on Friday's Days, with chicken rice and duck rice.
+fn start_with_history() -> HostProcess {
+  write_file("stall/sheet.json", json.encode(chicken_and_duck()))
+  set_clock_to_friday()
+  start()
+}
+
 // What the program said on its way out.
 fn last_words(program: HostProcess) -> Text {
   copy (program.terminal_output().cut_text("prepsheet: ").1 else "")
@@ -38,12 +63,28 @@ fn saved_book() -> Book {
   json.decode_saved<Book>(read_file("stall/sheet.json") else panic("nothing was saved"))
 }
 
+fn saved_figures() -> List<Text> {
+  saved_book().dishes[0].entries
+    .map((date, entry) => "{date}: {entry.sold else 0} of {entry.prepared}")
+}
+
+fn saturdays_prepared() -> List<Int> {
+  saved_book().dishes.filter_map(dish => Int((try dish.entries.get(saturday)).prepared))
+}
+
+const saturdays_list = "stall/prep-2027-01-09.txt"
+
+fn tomorrows_list() -> Text? { read_file("stall/prep-{time.date(Clock.now() + 24h)}.txt") }
+
+fn long_date_in(later: Duration) -> Text { long_date(time.date(Clock.now() + later)) }
+
 fn set_free_bytes(free: Size) { main_host().edit_disk(disk => disk.free_bytes = free) }
+
+// ## Starting, and saving the sheet
 
 test "what's entered is there at the next start, however the program ended" with scenarios {
   scenarios.run(main, autostart: false, () => {
-    first = start()
-    press(first, "250\rnLaksa\r2\r4.5\r10\r", "4.50")
+    first = start_with_laksa()
     match each("quit", "interrupt", "term", "kill") {
       "quit" => {
         first.type_text("q")
@@ -65,9 +106,9 @@ test "what's entered is there at the next start, however the program ended" with
 
 test "a limit survives changing its dish and starting again" with scenarios {
   scenarios.run(main, autostart: false, () => {
-    first = start()
-    press(first, "250\rnLaksa\r2\r4\r10\rl20\r", "20%")
-    press(first, "\r lemak\r\r\x156\r\r", "6.00")
+    first = start_with_laksa()
+    press(first, "l20\r", "20%")
+    press(first, "\r lemak\r\r{clear_field}6\r\r", "6.00")
     first.type_text("q")
     expect first.wait_for_exit(10s) == 0
 
@@ -110,8 +151,8 @@ test "a sheet that can't be saved is printed at the end" with scenarios {
 test "a change that wasn't saved is tried again at the end, and printed if that fails"
     with scenarios {
   scenarios.run(main, autostart: false, () => {
-    program = start()
-    press(program, "250\rnLaksa\r2\r4.5\r10\rd", "Prepared")
+    program = start_with_laksa()
+    press(program, "d", "Prepared")
     set_free_bytes(0)
     press(program, "61\r", "NOT SAVED")
     has_room = each(true, false)
@@ -176,12 +217,12 @@ test "it says so if there's no terminal" with scenarios {
   })
 }
 
-fn tomorrows_list() -> Text? { read_file("stall/prep-{time.date(Clock.now() + 24h)}.txt") }
+// ## Saving a prep list
 
 test "a prep list is saved, even if she quits at once" with scenarios {
   scenarios.run(main, autostart: false, () => {
-    program = start()
-    press(program, "250\rnLaksa\r2\r4.5\r10\rp45s", "Saved prep-")
+    program = start_with_laksa()
+    press(program, "p45s", "Saved prep-")
     expect (tomorrows_list() else "").contains("5 batches of 10")
     program.type_text("+sq")
     expect program.wait_for_exit(10s) == 0
@@ -191,8 +232,8 @@ test "a prep list is saved, even if she quits at once" with scenarios {
 
 test "it says so if a prep list can't be saved" with scenarios {
   scenarios.run(main, autostart: false, () => {
-    program = start()
-    press(program, "250\rnLaksa\r2\r4.5\r10\rp45\r", "5×10")
+    program = start_with_laksa()
+    press(program, "p45\r", "5×10")
     set_free_bytes(0)
     press(program, "s", "prep list wasn't saved")
     expect tomorrows_list() is none
@@ -204,8 +245,8 @@ test "it says so if a prep list can't be saved" with scenarios {
 
 test "a prep list that wasn't saved is reported even if the sheet wasn't either" with scenarios {
   scenarios.run(main, autostart: false, () => {
-    program = start()
-    press(program, "250\rnLaksa\r2\r4.5\r10\rp45s", "Saved prep-")
+    program = start_with_laksa()
+    press(program, "p45s", "Saved prep-")
     set_free_bytes(0)
     program.type_text("90sq")
     expect program.wait_for_exit(10s) == 1 and (tomorrows_list() else "").contains("5 batches")
@@ -216,8 +257,8 @@ test "a prep list that wasn't saved is reported even if the sheet wasn't either"
 
 test "a prep list that's saved at the second try isn't reported as lost" with scenarios {
   scenarios.run(main, autostart: false, () => {
-    program = start()
-    press(program, "250\rnLaksa\r2\r4.5\r10\rp45\r", "5×10")
+    program = start_with_laksa()
+    press(program, "p45\r", "5×10")
     set_free_bytes(0)
     press(program, "s", "prep list wasn't saved")
     set_free_bytes(1 << 30)
@@ -234,8 +275,8 @@ test "at the end she's told of exactly the prep lists that aren't in the folder"
   has_room_at_end: Bool,
 ) with scenarios {
   scenarios.run(main, autostart: false, () => {
-    program = start()
-    press(program, "250\rnLaksa\r2\r4.5\r10\rp", "too thin")
+    program = start_with_laksa()
+    press(program, "p", "too thin")
 
     // Each list has a quantity of its own, so an earlier one for its day can't pass for it.
     var asked = Map<Int, Int>()
@@ -262,68 +303,6 @@ test "at the end she's told of exactly the prep lists that aren't in the folder"
   })
 }
 
-// The simulated clock starts just after 09:00 UTC, which is 17:00 in Singapore.
-test "the day changes at her own midnight" with scenarios {
-  scenarios.run(main, autostart: false, settings: ["TZ=SGT-8"], () => {
-    program = start()
-    press(program, "250\rnLaksa\r2\r4.5\r10\rd", "Monday 1 Mar 2027, today")
-    _ = tasks.sleep(6h + 50m)
-    press(program, "]", "hasn't come yet")
-    _ = tasks.sleep(15m)
-    press(program, "", "It's now Tuesday 2 March.")
-
-    // Without the space, the two keys would begin a terminal's reply.
-    press(program, "{bare_escape} ]", "Tuesday 2 Mar 2027, today")
-  })
-}
-
-test "a sheet that's left open overnight moves on to the new day" with scenarios {
-  scenarios.run(main, autostart: false, () => {
-    program = start()
-    press(program, "250\rnLaksa\r2\r4.5\r10\rd", ", today")
-    _ = tasks.sleep(24h + 1m)
-    press(program, "", ", yesterday")
-    press(program, "{bare_escape} ]", ", today")
-  })
-}
-
-// While a laptop sleeps, the date moves on and its timers don't.
-test "t goes to the new day as soon as the computer wakes" with scenarios {
-  scenarios.run(main, autostart: false, () => {
-    program = start()
-    press(program, "250\rnLaksa\r2\r4.5\r10\rd60\r60\r", "sold out")
-    move_clock(24h)
-    press(program, "t80\r", " of 80")
-    expect saved_book().dishes[0].entries.map((_, entry) => entry.prepared) == [60, 80]
-  })
-}
-
-// The simulated clock starts on 1 March, and this puts it back to Friday 8 January 2027.
-fn start_on_friday() -> HostProcess {
-  move_clock(24h * -52)
-  program = start()
-  press(program, "300\rnLaksa\r2\r5\r10\rd", "Friday 8 Jan 2027, today")
-  program
-}
-
-fn saved_figures() -> List<Text> {
-  saved_book().dishes[0].entries
-    .map((date, entry) => "{date}: {entry.sold else 0} of {entry.prepared}")
-}
-
-// Starts on Friday 8 January, with chicken rice and duck rice.
-fn start_with_history() -> HostProcess {
-  write_file("stall/sheet.json", json.encode(chicken_and_duck()))
-  move_clock(24h * -52)
-  start()
-}
-
-const saturdays_list = "stall/prep-2027-01-09.txt"
-
-fn saturdays_prepared() -> List<Int> {
-  saved_book().dishes.filter_map(dish => Int((try dish.entries.get(saturday)).prepared))
-}
-
 test "Friday's list is in Prepared when she starts again on Saturday" with scenarios {
   scenarios.run(main, autostart: false, () => {
     first = start_with_history()
@@ -337,30 +316,6 @@ test "Friday's list is in Prepared when she starts again on Saturday" with scena
 
     move_clock(24h)
     press(start(), "\r60\r52\r", "Left over 18   Takings $560.00   Profit $300.00")
-  })
-}
-
-test "Down enters the last dish's sales, so closing the terminal doesn't lose them" with scenarios {
-  scenarios.run(main, autostart: false, () => {
-    first = start_with_history()
-    press(first, "p\r70s", "Saved prep-")
-    press(first, "d", "Left over")
-    move_clock(24h)
-    first.type_text("t{right}60{down}52{down}")
-    _ = tasks.sleep(1s)
-    first.signal(:hup)
-    expect first.wait_for_exit(10s) is not none
-    press(start(), "", "Takings $560.00")
-    expect saved_book().dishes[1].entries[saturday].sold == 52 and saturdays_prepared() == [60, 70]
-  })
-}
-
-test "the terminal's Alt-x and wheel show in a figure, and its Escape drops that" with scenarios {
-  scenarios.run(main, autostart: false, () => {
-    program = start_with_history()
-    press(program, "12{each(alt("x"), Mouse.wheel_up.at(40, 6), legacy_wheel_up)}0\r", "[12?0_]")
-    press(program, bare_escape, "[-]")
-    expect saved_book() == chicken_and_duck()
   })
 }
 
@@ -393,7 +348,72 @@ test "if only the list's file can't be written, Prepared is filled in, and she's
   })
 }
 
-test "the morning's figures don't replace yesterday's" with scenarios {
+// ## Typing on a terminal
+
+test "Down enters the last dish's sales, so closing the terminal doesn't lose them" with scenarios {
+  scenarios.run(main, autostart: false, () => {
+    first = start_with_history()
+    press(first, "p\r70s", "Saved prep-")
+    press(first, "d", "Left over")
+    move_clock(24h)
+    first.type_text("t{right}60{down}52{down}")
+    _ = tasks.sleep(1s)
+    first.signal(:hup)
+    expect first.wait_for_exit(10s) is not none
+    press(start(), "", "Takings $560.00")
+    expect saved_book().dishes[1].entries[saturday].sold == 52 and saturdays_prepared() == [60, 70]
+  })
+}
+
+test "the terminal's Alt-x and wheel show in a figure, and its Escape drops that" with scenarios {
+  scenarios.run(main, autostart: false, () => {
+    program = start_with_history()
+    press(program, "12{each(alt("x"), Mouse.wheel_up.at(40, 6), legacy_wheel_up)}0\r", "[12?0_]")
+    press(program, bare_escape, "[-]")
+    expect saved_book() == chicken_and_duck()
+  })
+}
+
+// ## A new date
+
+// The simulated clock starts just after 09:00 UTC, which is 17:00 in Singapore.
+test "the day changes at her own midnight" with scenarios {
+  scenarios.run(main, autostart: false, settings: ["TZ=SGT-8"], () => {
+    program = start_with_laksa()
+    press(program, "d", "Monday 1 Mar 2027, today")
+    _ = tasks.sleep(6h + 50m)
+    press(program, "]", "hasn't come yet")
+    _ = tasks.sleep(15m)
+    press(program, "", "It's now Tuesday 2 March.")
+
+    // Without the space, the two keys would begin a terminal's reply.
+    press(program, "{bare_escape} ]", "Tuesday 2 Mar 2027, today")
+  })
+}
+
+test "a sheet that's left open overnight stays on its day until she moves on" with scenarios {
+  scenarios.run(main, autostart: false, () => {
+    program = start_with_laksa()
+    press(program, "d", ", today")
+    _ = tasks.sleep(24h + 1m)
+    press(program, "", ", yesterday")
+    press(program, "{bare_escape} ]", ", today")
+  })
+}
+
+// While a laptop sleeps, the date moves on and its timers don't.
+test "t answers the question about the new day, even as the key that wakes the computer"
+    with scenarios {
+  scenarios.run(main, autostart: false, () => {
+    program = start_with_laksa()
+    press(program, "d60\r60\r", "sold out")
+    move_clock(24h)
+    press(program, "t80\r", " of 80")
+    expect saved_book().dishes[0].entries.map((_, entry) => entry.prepared) == [60, 80]
+  })
+}
+
+test "figures that she types without answering don't replace yesterday's" with scenarios {
   scenarios.run(main, autostart: false, () => {
     program = start_on_friday()
     press(program, "60\r52\r", "52 of 60")
@@ -446,8 +466,7 @@ test "however the clock moves, each key goes by the date on which it's pressed" 
   moves: [(Hours, Seconds); 3],
 ) with scenarios {
   scenarios.run(main, autostart: false, () => {
-    program = start()
-    press(program, "250\rnLaksa\r2\r4.5\r10\r", "4.50")
+    program = start_with_laksa()
     for (hours, seconds) in moves {
       _ = tasks.sleep(1s * seconds)
       move_clock(1h * hours)
@@ -459,7 +478,7 @@ test "however the clock moves, each key goes by the date on which it's pressed" 
   })
 }
 
-fn long_date_in(later: Duration) -> Text { long_date(time.date(Clock.now() + later)) }
+// ## The sample
 
 test "the sample fills a new folder, and never replaces a sheet" with scenarios {
   scenarios.run(main, autostart: false, () => {

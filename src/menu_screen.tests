@@ -76,7 +76,7 @@ test "sellouts are counted over the open days with some prepared and the sales e
   expect driver.line_after("", "Otah") == "Otah 0.50 1.50 25 none -"
 }
 
-test "they're the latest 30 up to today, in whatever order they were entered" {
+test "sellouts are counted over the latest 30 days up to today, in whatever order they were entered" {
   var book = two_dishes()
 
   // These run from tomorrow back to 41 days ago. Those from 20 days ago sold out.

@@ -164,7 +164,7 @@ test "a dish that often sold out is flagged, and its panel says how often" {
   expect driver.press("").contains("29 of 30 days sold out.")
 }
 
-test "exactly half isn't often" {
+test "a dish that sold out on exactly half of the days isn't flagged" {
   var driver =
     Driver.new(dishes_with(["Laksa"], [(50, 50), (50, 50), (50, 50), (60, 51), (50, 45), (50, 48)]))
   expect driver.line_after("p", "Laksa") == "Laksa 6 days 50 [50] 67% 1 $244"
@@ -178,7 +178,7 @@ test "a dish that often sold out gets a batch more to try, which goes on the lis
   expect list.to_text().contains("Laksa  6 batches of 10  60 portions")
 }
 
-test "four sellouts in seven days are often" {
+test "a dish that sold out on four days in seven is flagged, and gets an extra batch" {
   var driver = Driver.new(
     dishes_with(["Laksa"], [(50, 50), (50, 50), (50, 50), (50, 50), (60, 51), (50, 45), (50, 48)])
   )

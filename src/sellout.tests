@@ -17,7 +17,7 @@ test "the chance is that of the last portion, and is 0% once the curve has ended
     == "- 100% 100% 90% 30% 20% 10% 0% 0%"
 }
 
-test "it's rounded up, and is a range past the best day's sellout" {
+test "the chance is rounded up, and is a range past the best day's sellout" {
   expect figures(best_day_sold_out, [46, 50, 51, 9999]) == "34% 17% 0-17% 0-17%"
   expect figures([(50, 50); 5], [50, 51]) == "100% 0-100%"
 }

@@ -214,7 +214,7 @@ fn expect_empty_day_refuses(keys: Str, shown: Str) {
   expect driver.app.book.value == chicken_and_duck()
 }
 
-test "a letter with a use, a minus sign or a seventh character has the figure refused" {
+test "a letter that works between figures, a minus sign or a seventh character has one refused" {
   figure = each("12t0", "12r0", "12u0", "-5", "0000060")
   expect_empty_day_refuses(figure, figure)
 }
