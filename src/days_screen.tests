@@ -1,6 +1,9 @@
 import ./book { Portions }
 import ./driver { Driver }
-import ./fixtures { days_ago, dishes_with, friday, record, two_dishes, usual_history }
+import ./fixtures {
+  chicken_and_duck, days_ago, dishes_with, friday, prepared_60_and_70, record, two_dishes,
+  usual_history,
+}
 import ./keys { delete, down, left, right }
 
 test "a day is entered with digits and Enter alone" {
@@ -20,6 +23,26 @@ test "a day can have its own cost and price" {
   var driver = Driver.new(two_dishes())
   expect driver.line_after("60\r50{right}2.2{right}5.5{left}", "Laksa")
     == "Laksa 60 50 [2.20] 5.50 10 $275.00"
+}
+
+test "Enter goes down a day's costs and round to the first, and the menu keeps its own" {
+  var driver = Driver.new(prepared_60_and_70())
+  expect driver.line_after("{right}{right}2.5\r3\r", "Chicken") == "Chicken rice 60 - [2.50] 5.00"
+  expect driver.line_after("", "Duck") == "Duck rice 70 - 3.00 5.00"
+  expect driver.line_after("m", "Chicken").starts_with("Chicken rice 2.00 ")
+  expect driver.line_after("", "Duck").starts_with("Duck rice 2.00 ")
+}
+
+test "a dish that wasn't prepared didn't sell out, and a day can make a loss" {
+  var book = chicken_and_duck()
+  record(edit book.dishes[0], friday, 60, 10)
+  record(edit book.dishes[1], friday, 0, 0)
+
+  var driver = Driver.new(book)
+  expect driver.line_after("", "Duck") == "Duck rice 0 0 2.00 5.00 0 $0.00"
+  expect driver.line_after("", "Profit") == "Left over 50 Takings $50.00 Profit -$70.00"
+  expect driver.line_after("m", "Chicken").ends_with(" 0 of 11")
+  expect driver.line_after("", "Duck").ends_with(" 0 of 10")
 }
 
 test "she can go back to any day, but not past today" {

@@ -55,6 +55,14 @@ pub const usual_history: List<(Portions, Portions)> =
 // Each is suggested 60 for Saturday.
 pub fn chicken_and_duck() -> Book { dishes_with(["Chicken rice", "Duck rice"], usual_history) }
 
+// Their Prepared is entered for Friday, and their sales aren't.
+pub fn prepared_60_and_70() -> Book {
+  var book = chicken_and_duck()
+  record(edit book.dishes[0], friday, 60, none)
+  record(edit book.dishes[1], friday, 70, none)
+  book
+}
+
 pub const best_day_sold_out: List<(Portions, Portions)> = [
   (50, 50),
   (50, 32),

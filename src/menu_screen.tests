@@ -1,7 +1,7 @@
 import ./book { Book }
 import ./driver { Driver }
-import ./fixtures { days_ago, record, saturday, two_dishes }
-import ./keys { clear_field, delete, escape, up }
+import ./fixtures { days_ago, dishes_with, record, saturday, two_dishes, usual_history }
+import ./keys { clear_field, delete, down, escape, up }
 
 fn after_adding_laksa_and_satay() -> Driver {
   var driver = Driver.new(Book { capacity: 200 })
@@ -36,6 +36,15 @@ test "a dish is removed only after y" {
   expect driver.press(escape).contains("Satay")
   expect not driver.press("{delete}y").contains("Satay")
   expect driver.press("{delete}y").contains("no dishes yet")
+}
+
+test "removing a dish selects the one above, and u puts it back and selects it" {
+  book = dishes_with(["Chicken rice", "Duck rice", "Pork rice"], usual_history)
+  var driver = Driver.new(book)
+  expect not driver.press("m{down}{delete}y").contains("Duck rice") and driver.app.row == 0
+  expect driver.app.book.dishes == [book.dishes[0], book.dishes[2]]
+  _ = driver.press("u")
+  expect driver.app.book.value == book and driver.app.row == 1
 }
 
 test "a limit is a whole percent from 1 to 99, for the selected dish alone" {

@@ -1,8 +1,8 @@
 import ./book { Book, Dish, Portions, Recipe }
 import ./driver { Driver, start_on_plan }
 import ./fixtures {
-  days_ago, dishes_with, five_saturdays, friday, nearly_all_sellouts, record_saturdays, saturday,
-  two_dishes, usual_history,
+  chicken_and_duck, days_ago, dishes_with, five_saturdays, friday, nearly_all_sellouts,
+  record_saturdays, saturday, two_dishes, usual_history,
 }
 import ./keys { delete, down, escape }
 
@@ -39,6 +39,19 @@ test "plus and minus step by a batch, even from a quantity that's being typed" {
   expect driver.line_after("++-", "Laksa").contains("[70] 40%")
   expect driver.line_after("15+", "Laksa").contains("[30] 100%")
   expect driver.line_after("----", "Laksa").contains("[0] -")
+}
+
+test "= does what + does, and the forecast follows each step" {
+  var driver = start_on_plan(chicken_and_duck())
+  expect driver.line_after("=", "Chicken") == "Chicken rice 10 days 60 [70] 20% 12 $292"
+  expect driver.line_after("--", "Chicken") == "Chicken rice 10 days 60 [50] 80% 1 $245"
+}
+
+test "a step past either end is refused, and leaves the quantity" {
+  (quantity, step) = each((Portions(9990), "+"), (Portions(0), "-"))
+  var driver = start_on_plan(chicken_and_duck())
+  expect driver.press("{quantity}{step}").contains("Portions are a whole number from 0 to 9999.")
+  expect driver.app.book.dishes[0].wanted[saturday] == quantity
 }
 
 test "going over the capacity is shown" {
@@ -116,6 +129,19 @@ test "a list can be saved on the morning itself" {
   _ = driver.press("[40\r25s")
   expect driver.app.list_to_save?.date == some(friday)
   expect driver.app.list_to_save?.items.map(item => item.batches) == some([4, 1])
+}
+
+test "a list has both marks, and lines up wide names and large numbers" {
+  var driver = start_on_plan(dishes_with(["海南鸡饭", "Duck rice"], usual_history, 1500))
+  _ = driver.press("rh1200\r1")
+  expect driver.saved_list().lines() == [
+    "Prep list for Saturday 9 Jan 2027 (rain, holiday)",
+    "",
+    "[ ] 海南鸡饭   120 batches of 10  1,200 portions",
+    "[ ] Duck rice      1 batch of 10     10 portions",
+    "",
+    "Total: 1,210 of the stall's 1,500 portions",
+  ]
 }
 
 test "a closed day next week takes no quantity, and gets no list" {

@@ -3,7 +3,8 @@ import unicode
 import ./book { Book, Dollars, Portions }
 import ./driver { Driver, start_on_plan, start_on_saturday }
 import ./fixtures {
-  chicken_and_duck, dishes_with, five_saturdays, friday, record, saturday, two_dishes,
+  chicken_and_duck, dishes_with, five_saturdays, friday, prepared_60_and_70, record, saturday,
+  two_dishes,
 }
 import ./keys {
   Mouse, alt, backspace, bare_escape, click, ctrl_a, delete, direction_mark, down, escape, f5, home,
@@ -68,6 +69,15 @@ test "each key that moves on enters the figure, whether or not there's anywhere 
     expect not driver.press("52{key}").contains("_]") and driver.app.book.value == expected
     if key == up { expect driver.app.row == max(row - 1, 0) }
     if key == down { expect driver.app.row == min(row + 1, dishes - 1) }
+  }
+}
+
+test "each letter or sign with a use inside a figure enters it" {
+  place = each(Place.all)
+  for key in place.useful.chars {
+    if key == '.' { continue }
+    var driver = at_cell(place)
+    expect not driver.press("52{key}").contains("_]") and driver.app.revision > 0
   }
 }
 
@@ -314,6 +324,16 @@ test "if the key that entered a figure is refused, so is what she types straight
   expect driver.press("0\r").contains("[12?0_]") and driver.app.book.value == expected
 }
 
+test "after a list is refused, Escape lets her type another quantity" {
+  var driver = start_on_plan(chicken_and_duck())
+  expect driver.line_after("250s", "portions") == "310 of 300 portions 10 over capacity"
+  expect driver.app.list_to_save is none
+  expect driver.press("85").contains("[250?85_]")
+  expect driver.press(escape).contains("[250]")
+  _ = driver.press("85s")
+  expect driver.app.list_to_save?.portions() == some([90, 60])
+}
+
 // ## Arrows with nowhere to go
 
 test "Down on the last dish enters its figure, and what she types straight on is refused" {
@@ -351,6 +371,13 @@ test "an arrow with nowhere to go only matters inside a figure" {
   expect driver.press("50{down}45").contains("[50?45_]")
   expect driver.line_after("{backspace.repeat(4)}{down}{backspace}45\r", "Otah")
     == "Otah 45 [-] 0.50 1.50"
+}
+
+test "once Down has entered the last dish's figure, Backspace doesn't edit it" {
+  var driver = Driver.new(prepared_60_and_70())
+  expect driver.line_after("{right}{down}52{down}{backspace}", "Duck")
+    == "Duck rice 70 [52] 2.00 5.00 18 $260.00"
+  expect driver.line_after("3\r", "Duck") == "Duck rice 70 3 2.00 5.00 67 $15.00"
 }
 
 test "once she has done something else, what she types is a new figure" {
