@@ -7,6 +7,7 @@ import ./book {
 import ./plan { Plan }
 import ./prep_list { PrepList }
 import ./prepared
+import ./typing { CellKind, Typing }
 
 // The text in the dialog for a dish. `index` is none for a new one.
 pub data DishForm {
@@ -19,11 +20,10 @@ pub data DishForm {
 
 pub type Dialog = dish(DishForm) | capacity(Text) | limit(Text) | removal
 
-// In a cell, anything but the screen's `figure_chars` is a stray key.
-pub table Screen | title: Str | figure_chars: Str {
-  days           | "Days"     | "0123456789."
-  plan           | "Plan"     | "0123456789"
-  menu           | "Menu"     | ""
+pub table Screen | title: Str {
+  days           | "Days"
+  plan           | "Plan"
+  menu           | "Menu"
 }
 
 pub type Step = Int where -1 <= it <= 1
@@ -55,9 +55,6 @@ pub type Action =
   | follow_date
   | keep_dates
 
-// The longest figure is a price such as 999.99.
-const max_typed_size = 6
-
 // Each step keeps a whole book in memory.
 const max_undo_steps = 20
 
@@ -82,13 +79,7 @@ pub type App {
   // The selected dish, or 0 if there are none.
   pub readonly row: Size = 0,
   pub readonly figure: Figure = :prepared,
-  // What's been typed in the selected cell, and isn't in the book yet.
-  pub readonly typed: Text = "",
-  // What she had typed when something that the cell can't show left her in it, even if that entered
-  // the figure. If she types straight on, it comes back with a ? after it.
-  interrupted: Text = "",
-  // An Escape has come inside a figure, and may yet turn out to be part of an Alt key.
-  pub is_escape_held: Bool = false,
+  pub readonly typing: Typing = Typing.new(),
   pub dialog: Dialog? = none,
   // A list that she has asked to save. The caller takes it, and reports how that went.
   pub list_to_save: PrepList? = none,
@@ -125,7 +116,7 @@ pub fn App.set_today(edit self, today: Date) {
 }
 
 // The question about a new date waits until she has left her cell or dialog.
-pub fn App.is_asking(self) -> Bool { @is_new_day and @typed.is_empty() and @dialog is none }
+pub fn App.is_asking(self) -> Bool { @is_new_day and @typing.is_empty() and @dialog is none }
 
 // The day that the screen is about.
 pub fn App.date(self) -> Date {
@@ -180,7 +171,7 @@ proof fn list_keeps_other_figures(before: App, entered: Book, after: Book) {
 }
 
 // She's in the middle of a cell or a dialog.
-spec fn has_begun(app: App) -> Bool { not app.typed.is_empty() or app.dialog is not none }
+spec fn has_begun(app: App) -> Bool { not app.typing.text.is_empty() or app.dialog is not none }
 
 spec fn is_in_cell(app: App) -> Bool { app.dialog is none and not app.book.dishes.is_empty() }
 
@@ -233,12 +224,14 @@ pub fn App.act(edit self, action: Action) {
 
   // **She can't add to a figure after a refusal:** any other action that leaves one interrupts it.
   claim if action is not :type_char(_) | :backspace and is_in_cell(old self) {
-    @typed.is_empty() or @interrupted == @typed
+    @typing.text.is_empty() or @typing.interrupted == @typing.text
   }
 
   // However full the cell is, a character that she types after that comes with a ?.
-  claim if action is :type_char(_) and not (old @interrupted).is_empty() and @warning.is_empty() {
-    @typed.bytes.has('?') or not is_in_cell(old self) or (old self).is_asking()
+  claim if action is :type_char(_)
+      and not (old @typing.interrupted).is_empty()
+      and @warning.is_empty() {
+    @typing.text.bytes.has('?') or not is_in_cell(old self) or (old self).is_asking()
   }
 
   @warning.clear()
@@ -246,11 +239,11 @@ pub fn App.act(edit self, action: Action) {
   before = @plan_inputs()
 
   // A list only changes its own day's entries, which that day's plan doesn't count.
-  keeps_plan = action is :save_list and @typed.is_empty()
-  (cell, so_far) = (@cell(), @figure_so_far())
+  keeps_plan = action is :save_list and @typing.is_empty()
+  cell = @cell()
   @apply(action) catch refusal { @warning.add(refusal.message) }
   went_nowhere = only_moves(action) and @cell() == cell
-  @interrupted = if went_nowhere or not @warning.is_empty() { so_far } else { "" }
+  if went_nowhere or not @warning.is_empty() { @typing.interrupt() } else { @typing.carry_on() }
   if @screen == :plan and not keeps_plan and @plan_inputs() != before {
     @plan = Frozen.of(@current_plan())
   }
@@ -264,13 +257,19 @@ fn only_moves(action: Action) -> Bool {
 }
 
 // A digit that she typed now would come straight after others.
-pub fn App.is_in_figure(self) -> Bool { not @figure_so_far().is_empty() and not @is_asking() }
+pub fn App.is_in_figure(self) -> Bool { @typing.is_in_figure() and not @is_asking() }
 
 // She has pressed a key that the cell can't show, or used the mouse.
-pub fn App.interrupt(edit self) { @interrupted = @figure_so_far() }
+pub fn App.interrupt(edit self) { @typing.interrupt() }
 
-fn App.figure_so_far(self) -> Text {
-  if @typed.is_empty() { @interrupted } else { @typed }
+pub fn App.hold_escape(edit self, is_held: Bool) { @typing.hold_escape(is_held) }
+
+pub fn App.cell_kind(self) -> CellKind {
+  match @screen {
+    :days => if @figure is :cost | :price { :money } else { :portions }
+    :plan => :quantity
+    :menu => :no_cell
+  }
 }
 
 // The plan is only worked out again when one of these changes.
@@ -280,8 +279,8 @@ fn App.plan_inputs(self) -> (Screen, Size, Date, Portions?) {
 
 // What she's typing on Plan, unless it would be refused.
 fn App.typed_quantity(self) -> Portions? {
-  if @typed.is_empty() or @has_stray_key() or @typed.size > max_typed_size { return none }
-  some(parse_portions(@typed) catch _ { return none })
+  if @typing.is_empty() or @typing.refusal(@cell_kind()) is not none { return none }
+  some(parse_portions(@typing.text) catch _ { return none })
 }
 
 // A quantity counts as she types it, before it's in the book.
@@ -317,7 +316,7 @@ fn App.apply(edit self, action: Action) {
     :reset_day => @set_date(if @screen == :plan { day_after(@today) } else { @today })
     :toggle(mark) => @toggle(mark)
     :type_char(char) => if has_dish { @type_char(char) }
-    :backspace => _ = @typed.pop()
+    :backspace => @typing.backspace()
     :finish_typing => {}
     :enter => if has_dish { @advance() }
     :erase => if has_dish { @erase() }
@@ -334,7 +333,10 @@ fn App.apply(edit self, action: Action) {
     :edit_limit => if has_dish { @dialog = :limit("") }
     :undo => @undo()
     :confirm => @confirm()
-    :cancel => (@dialog, @typed) = (none, "")
+    :cancel => {
+      @dialog = none
+      @typing.discard()
+    }
     :follow_date | :keep_dates => {}
   }
 }
@@ -363,11 +365,11 @@ fn App.change(edit self, update: fn(edit Book) fails Refusal) {
 
 // Drops what's being typed, or else takes back the last change and shows her where that was.
 fn App.undo(edit self) {
-  claim if (old @typed).is_empty() and (old @earlier).last() is some(version) {
+  claim if (old @typing.text).is_empty() and (old @earlier).last() is some(version) {
     succeeds and identical(@book.value, version.book.value)
   }
 
-  if not @typed.is_empty() { return @typed.clear() }
+  if not @typing.is_empty() { return @typing.discard() }
   version = @earlier.pop() else fail Refusal.nothing_to_undo
   (@book, @screen, @row) = (version.book, version.screen, version.row)
   if @screen == :days { @figure = version.figure }
@@ -404,38 +406,32 @@ fn App.require_open(self) {
 
 fn App.type_char(edit self, char: Char) {
   @require_open()
-  if not @interrupted.is_empty() { @typed = "{@interrupted}?" }
-  @typed.push_char(char)
+  @typing.push(char)
 }
-
-fn App.has_stray_key(self) -> Bool { @typed.bytes.any(byte => not @screen.figure_chars.has(byte)) }
 
 fn App.finish_typing(edit self) {
   // **A stray key never makes another figure:** a cell is only entered if it has none.
-  claim succeeds or (identical(@book.value, old @book.value) and @typed == old @typed)
+  claim succeeds or (identical(@book.value, old @book.value) and @typing.text == old @typing.text)
   claim if succeeds {
-    every byte in (old @typed).bytes { byte is '0'..='9' or (byte == '.' and @screen != :plan) }
+    every byte in (old @typing.text).bytes {
+      byte is '0'..='9' or (byte == '.' and @screen != :plan)
+    }
   }
 
-  claim if succeeds { (old @typed).size <= 6 }
+  claim if succeeds { (old @typing.text).size <= 6 }
 
-  if @typed.is_empty() { return }
-  if @has_stray_key() {
-    is_money = @screen == :days and @figure is :cost | :price
-    fail if is_money { Refusal.bad_price } else { Refusal.bad_portions }
-  }
-
-  if @typed.size > max_typed_size { fail Refusal.too_long }
+  if @typing.is_empty() { return }
+  if @typing.refusal(@cell_kind()) is some(refusal) { fail refusal }
   if @screen == :plan {
-    @set_wanted(parse_portions(@typed))
+    @set_wanted(parse_portions(@typing.text))
   } else {
     // The clock may have been set back since she came to this day.
     if @day > @today { fail Refusal.future_day }
-    (row, date, figure, text) = (@row, @day, @figure, copy @typed)
+    (row, date, figure, text) = (@row, @day, @figure, copy @typing.text)
     @change((edit book) => book.dishes[row].enter(date, figure, text))
   }
 
-  @typed.clear()
+  @typing.finish()
 }
 
 // With none, the dish goes back to the suggestion.
@@ -516,7 +512,7 @@ fn App.advance(edit self) {
 
 // Erases what's being typed, or else the figure itself.
 fn App.erase(edit self) {
-  if not @typed.is_empty() { return @typed.clear() }
+  if not @typing.is_empty() { return @typing.discard() }
   @require_open()
   if @screen == :plan { return @set_wanted(none) }
   (row, date, figure) = (@row, @day, @figure)

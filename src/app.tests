@@ -83,7 +83,7 @@ test "undo first drops what's being typed, and then goes back to the day that wa
     app.act(action)
   }
 
-  expect app.typed == "" and app.book.marks_on(days_ago(-2)).is_rainy
+  expect app.typing.text == "" and app.book.marks_on(days_ago(-2)).is_rainy
   app.act(:undo)
   expect app.book.value == five_saturdays() and app.plan_day == days_ago(-2)
 }
@@ -190,7 +190,7 @@ fn App.go_to_cell(edit self, screen: Screen, ago: Int, row: Size, figure: Figure
 // Types the digit, or erases the cell. Returns false if she's told that it was refused.
 fn App.put(edit self, value: Digit?) -> Bool {
   @act(if value is some(digit) { :type_char(Char(u8('0' + digit))) } else { :erase })
-  if not @typed.is_empty() { @act(:enter) }
+  if not @typing.is_empty() { @act(:enter) }
   is_taken = @warning.is_empty()
   @act(:cancel)
   is_taken

@@ -27,9 +27,6 @@ pub const help = [
 pub fn show(edit app: App) {
   date_bar(edit app)
   typing_keys(edit app)
-
-  // These begin a figure, so that it's refused, and ,50 isn't taken for 50.
-  for char in ",-".chars { bind(edit app, :char(char), :type_char(char)) }
   bind(edit app, :left, :previous_figure)
   bind(edit app, :right, :next_figure)
 

@@ -468,7 +468,7 @@ test "whatever leaves her in the cell, the digits on either side of it are refus
   _ = driver.press("6")
   slips = [first] + others.first_items(3)
   for slip in slips { _ = driver.press(keys_for(slip, place)) }
-  expect driver.press("5\r").contains("5_]") and driver.app.typed.starts_with("6?")
+  expect driver.press("5\r").contains("5_]") and driver.app.typing.text.starts_with("6?")
   expect not driver.app.warning.is_empty()
 
   // Only an arrow enters what came before it.

@@ -28,7 +28,7 @@ pub fn show(edit app: App) {
     bind_between_figures(edit app, 'u', :undo)
     if ui.is_pressed(:char('q')) {
       app.act(:finish_typing)
-      if app.typed.is_empty() { ui.quit() }
+      if app.typing.is_empty() { ui.quit() }
     }
 
     stray_keys(edit app)
@@ -70,7 +70,7 @@ fn tab_bar(edit app: App) {
     for screen in Screen.all {
       key = Char(screen.name[0])
       ui.label(" {key} {screen.title} ", Style { reverse: screen == app.screen })
-      if screen != app.screen or app.typed.is_empty() { bind(edit app, :char(key), :show(screen)) }
+      if screen != app.screen or app.typing.is_empty() { bind(edit app, :char(key), :show(screen)) }
     }
 
     ui.label(" q Quit")

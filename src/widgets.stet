@@ -17,7 +17,7 @@ pub fn bind(edit app: App, key: Key, action: Action, help: Str = "") {
 
 // Inside a figure, the letter is a stray key instead.
 pub fn bind_between_figures(edit app: App, letter: Char, action: Action) {
-  if app.typed.is_empty() { bind(edit app, :char(letter), action) }
+  if app.typing.is_empty() { bind(edit app, :char(letter), action) }
 }
 
 // A table with a row for each dish. `cell` draws a dish's column.
@@ -61,7 +61,10 @@ pub fn number_cell(text: Str, style: Style = plain) { ui.label(text, style: styl
 // A cell that she can type in. Brackets mark the selected one, so that it shows without color.
 pub fn input_cell(app: App, value: Str, is_selected: Bool, style: Style = plain) {
   if not is_selected { return number_cell("{value} ", style) }
-  number_cell(if app.typed.is_empty() { "[{value}]" } else { "[{shortened(app.typed)}_]" }, strong)
+  number_cell(
+    if app.typing.is_empty() { "[{value}]" } else { "[{shortened(app.typing.text)}_]" },
+    strong,
+  )
 }
 
 // With any more in each of Days' four cells, its columns wouldn't fit the screen.
@@ -76,7 +79,7 @@ fn shortened(typed: Str) -> Text {
 
 pub fn typing_keys(edit app: App) {
   escape_or_alt(edit app)
-  for char in app.screen.figure_chars.chars { bind(edit app, :char(char), :type_char(char)) }
+  for char in app.cell_kind().first_chars().chars { bind(edit app, :char(char), :type_char(char)) }
   bind(edit app, :backspace, :backspace)
   bind(edit app, :escape, :cancel)
   bind(edit app, :enter, :enter)
@@ -91,7 +94,7 @@ pub fn typing_keys(edit app: App) {
       else => false
     }
 
-    if has_nowhere_to_go and not app.typed.is_empty() { app.act(:finish_typing) }
+    if has_nowhere_to_go and not app.typing.is_empty() { app.act(:finish_typing) }
     false
   })
 }
@@ -101,18 +104,19 @@ pub fn typing_keys(edit app: App) {
 fn escape_or_alt(edit app: App) {
   ui.intercept_keys(event => {
     if event is :key(:escape, :plain) and app.is_in_figure() {
-      app.is_escape_held = true
+      app.hold_escape(true)
       return true
     }
 
-    if not replace(edit app.is_escape_held, false) { return false }
+    if not app.typing.is_escape_held { return false }
+    app.hold_escape(false)
     app.interrupt()
 
     // The key does nothing else, but a digit mustn't go unseen, and Ctrl-C still quits.
     not (event is :key(:char('0'..='9'), :plain) | :key(_, :ctrl))
   })
 
-  if not app.is_escape_held { return }
+  if not app.typing.is_escape_held { return }
   var is_alone = ui.after("escape", 1ms)
   ui.on_event(_ => {
     is_alone = true
@@ -120,7 +124,7 @@ fn escape_or_alt(edit app: App) {
   })
 
   if is_alone {
-    app.is_escape_held = false
+    app.hold_escape(false)
     app.act(:cancel)
   }
 }
@@ -134,7 +138,7 @@ pub fn stray_keys(edit app: App) {
       return false
     }
 
-    if app.typed.is_empty() { return false }
+    if app.typing.is_empty() { return false }
     app.act(:type_char(char))
     true
   })
