@@ -3,9 +3,8 @@ import extra/term_ui as ui
 import ./app { App }
 import ./book { Dollars, Entry, Figure }
 import ./recent_days
-import ./widgets {
-  bind, caution, date_bar, table_with_details, input_cell, number_cell, strong, typing_keys,
-}
+import ./typing_keys
+import ./widgets { bind, caution, date_bar, table_with_details, input_cell, number_cell, strong }
 import ./wording { money }
 
 // A column that she types in is as wide as its title, and grows to show all that's in a cell.
@@ -26,7 +25,7 @@ pub const help = [
 
 pub fn show(edit app: App) {
   date_bar(edit app)
-  typing_keys(edit app)
+  typing_keys.listen(edit app)
   bind(edit app, :left, :previous_figure)
   bind(edit app, :right, :next_figure)
 

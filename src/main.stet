@@ -11,6 +11,7 @@ import zone { Zone }
 import extra/term_ui as ui
 import ./app { App }
 import ./book { Book }
+import ./escape_timing
 import ./mouse
 import ./sample
 import ./storage
@@ -29,9 +30,6 @@ Options is cli.Cli { folder as "FOLDER" }
 const time_to_stop = 5s
 const retry_interval = 3s
 const calendar_interval = 1m
-
-// Escape causes a redraw at once, but arrives up to this much later, in case it begins an arrow.
-const escape_delay = 200ms
 
 // The sheet is only saved once the folder has been locked, and what was there has been read.
 claim before storage.save(_, _) { storage.open returned _ and storage.load returned _ }
@@ -88,7 +86,10 @@ fn follow_calendar(edit state: State) {
 
   // An Escape that's pressed while the old date is on the screen only brings up the question. If it
   // were taken for her answer, she'd type over yesterday's figures without having been asked.
-  if state.is_date_unseen and ui.after("date seen", escape_delay) { state.is_date_unseen = false }
+  if state.is_date_unseen and ui.after("date seen", escape_timing.max_delay) {
+    state.is_date_unseen = false
+  }
+
   ui.intercept_keys(event => {
     was_unseen = replace(edit state.is_date_unseen, false)
     was_unseen and state.app.is_asking() and event is :key(:escape, _)

@@ -1,6 +1,6 @@
 // Lets the view notice every use of the mouse. A table keeps the wheel to itself, even when there's
 // no row to go to, so each report from the mouse is given a sequence before it that no widget
-// takes.
+// takes, and that typing_keys.stet sees.
 import screen_io { ScreenIo }
 
 const no_key = "\x1b[E"

@@ -7,9 +7,9 @@ import ./explanation
 import ./forecast
 import ./plan { Line, Plan }
 import ./sellout
+import ./typing_keys
 import ./widgets {
   alarm, bind, caution, date_bar, table_with_details, muted, input_cell, number_cell, plain, strong,
-  typing_keys,
 }
 
 // A range, or what she types, can be too wide for any fixed column, so the dish's name gives way to
@@ -31,7 +31,7 @@ pub const help = [
 
 pub fn show(edit app: App) {
   date_bar(edit app)
-  typing_keys(edit app)
+  typing_keys.listen(edit app)
   for char in "+=".chars { bind(edit app, :char(char), :add_batches(1)) }
   bind(edit app, :char('s'), :save_list)
   bind(edit app, :char('-'), :add_batches(-1))

@@ -1,15 +1,18 @@
 // The figure that she's typing in a cell of Days or Plan: what each character does there, and
-// whether the figure may be entered. App decides where an entered figure goes.
+// whether the figure may be entered. typing_keys.stet brings the keys here, and App decides where
+// an entered figure goes.
 import ./book { Refusal }
 
 // What a character does in each kind of cell:
 // - A figure is made of `figure_chars`, and any of them begins one.
 // - `false_starts` begin one too, so that it's refused, and ,50 isn't taken for 50.
-pub table CellKind | figure_chars: Str | false_starts: Str | refusal: Refusal {
-  portions         | "0123456789."     | ",-"              | :bad_portions
-  money            | "0123456789."     | ",-"              | :bad_price
-  quantity         | "0123456789"      | ""                | :bad_portions
-  no_cell          | ""                | ""                | :bad_portions
+// - `commands` keep their usual use inside a figure, which they enter first.
+// - Any other character is stray inside a figure, even one that has a use between figures.
+pub table CellKind | figure_chars: Str | false_starts: Str | commands: Str | refusal: Refusal {
+  portions         | "0123456789."     | ",-"              | "[]pmq"       | :bad_portions
+  money            | "0123456789."     | ",-"              | "[]pmq"       | :bad_price
+  quantity         | "0123456789"      | ""                | "[]dmq+=-s"   | :bad_portions
+  no_cell          | ""                | ""                | ""            | :bad_portions
 }
 
 pub fn CellKind.first_chars(self) -> Text { "{@figure_chars}{@false_starts}" }
@@ -33,6 +36,11 @@ pub fn Typing.is_empty(self) -> Bool { @text.is_empty() }
 
 // A digit that she typed now would come straight after others.
 pub fn Typing.is_in_figure(self) -> Bool { not @text.is_empty() or not @interrupted.is_empty() }
+
+// Whether the character goes on the end of a figure that she has begun.
+pub fn Typing.takes(self, kind: CellKind, char: Char) -> Bool {
+  not @is_empty() and not kind.commands.chars.has(char)
+}
 
 // Why the figure can't be entered, whatever number it stands for.
 pub fn Typing.refusal(self, kind: CellKind) -> Refusal? {

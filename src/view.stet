@@ -5,7 +5,7 @@ import ./app { App, Screen }
 import ./days_screen
 import ./menu_screen
 import ./plan_screen
-import ./widgets { alarm, bind, bind_between_figures, muted, stray_keys, strong }
+import ./widgets { alarm, bind, muted, strong }
 import ./wording
 
 // This runs again after every key or timer, so the state changes only inside a handler.
@@ -25,13 +25,11 @@ pub fn show(edit app: App) {
     }
 
     footer(app)
-    bind_between_figures(edit app, 'u', :undo)
+    bind(edit app, :char('u'), :undo)
     if ui.is_pressed(:char('q')) {
       app.act(:finish_typing)
       if app.typing.is_empty() { ui.quit() }
     }
-
-    stray_keys(edit app)
   })
 
   menu_screen.show_dialog(edit app)
@@ -62,7 +60,7 @@ fn new_day_question(edit app: App) {
   })
 }
 
-// Each screen's key is the first letter of its name. Inside a figure, the screen's own is stray.
+// Each screen's key is the first letter of its name.
 fn tab_bar(edit app: App) {
   ui.row(gap: 1, () => {
     ui.label("Morning prep sheet", strong)
@@ -70,7 +68,7 @@ fn tab_bar(edit app: App) {
     for screen in Screen.all {
       key = Char(screen.name[0])
       ui.label(" {key} {screen.title} ", Style { reverse: screen == app.screen })
-      if screen != app.screen or app.typing.is_empty() { bind(edit app, :char(key), :show(screen)) }
+      bind(edit app, :char(key), :show(screen))
     }
 
     ui.label(" q Quit")
