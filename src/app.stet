@@ -6,7 +6,7 @@ import ./book {
 }
 import ./plan { Plan }
 import ./prep_list { PrepList }
-import ./prepared
+import ./save_message
 import ./typing { CellKind, Typing }
 
 // The text in the dialog for a dish. `index` is none for a new one.
@@ -84,8 +84,8 @@ pub type App {
   // A list that she has asked to save. The caller takes it, and reports how that went.
   pub list_to_save: PrepList? = none,
   // Why the last action failed, or what it did.
-  pub warning: Text = "",
-  pub notice: Text = "",
+  pub readonly warning: Text = "",
+  pub readonly notice: Text = "",
   // Why the book isn't saved, for as long as it isn't.
   pub save_problem: Text? = none,
 }
@@ -494,8 +494,16 @@ fn App.save_list(edit self) {
   list = prep_list.from_plan(@current_plan(), @book.marks_on(@plan_day))
   before = @book
   @change((edit book) => book.fill_prepared(list.date, list.portions()))
-  @notice = prepared.report(list, before.value, @book.value)
+  @notice = save_message.about_prepared(list, before.value, @book.value)
   @list_to_save = list
+}
+
+pub fn App.report_list_saved(edit self, file_name: Str) {
+  @notice = save_message.saved(file_name, @notice)
+}
+
+pub fn App.report_list_not_saved(edit self, reason: Str) {
+  @warning.add(save_message.not_saved(reason))
 }
 
 // Goes from prepared to sold, and on to the next dish, which is the order that she counts in. It

@@ -62,16 +62,15 @@ fn autosave(folder: Path, edit state: State) {
   storage.save(folder, state.app.book.value) catch e { state.app.save_problem = "{e}" }
 }
 
-// The notice already says that Prepared was filled in, which is so even if the file can't be saved.
 fn save_list(folder: Path, edit state: State) {
   list = state.app.list_to_save.take() else return
   name = storage.save_list(folder, list) catch e {
     state.unsaved_lists.add(list.date)
-    return state.app.warning.add("The prep list wasn't saved: {e}")
+    return state.app.report_list_not_saved("{e}")
   }
 
   _ = state.unsaved_lists.swap_remove(list.date)
-  state.app.notice = "Saved {name} in the stall's folder. {state.app.notice}"
+  state.app.report_list_saved(name)
 }
 
 fn today_in(local: Zone) -> Date { local.to_local(Clock.now()).date }

@@ -1,12 +1,20 @@
-// Tells her what saving a list did to that day's Prepared.
+// What she's told when she saves a list: what became of its file, and of that day's Prepared.
 import ./book { Book }
 import ./prep_list { PrepList }
 
 // The most replaced figures to list. Any more would crowd the plan off the screen.
 const max_named_dishes = 3
 
+// `filled_in` is from `about_prepared`, which is known before the file is tried.
+pub fn saved(file_name: Str, filled_in: Str) -> Text {
+  "Saved {file_name} in the stall's folder. {filled_in}"
+}
+
+// This is a warning of its own, above what she's told about Prepared, which is filled in anyway.
+pub fn not_saved(reason: Str) -> Text { "The prep list wasn't saved: {reason}" }
+
 // The books are from just before and just after the list was filled in.
-pub fn report(list: PrepList, before: Book, after: Book) -> Text {
+pub fn about_prepared(list: PrepList, before: Book, after: Book) -> Text {
   var kept = List<Text>(), replaced = List<Text>()
   for at, portions in list.portions() {
     name = before.dishes[at].recipe.name

@@ -1,6 +1,6 @@
 // Follows a saved list into that day's Prepared.
 import time { Date }
-import ./book { Dish, Entry, Portions, Recipe }
+import ./book { Book, Dish, Entry, Portions, Recipe }
 import ./driver { Driver, start_on_saturday }
 import ./fixtures {
   chicken_and_duck, days_ago, dishes_with, friday, record, saturday, usual_history,
