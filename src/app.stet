@@ -1,8 +1,9 @@
 // The state of the interface, and what the hawker can do to it. There are no ports here.
 import time { Date }
 import ./book {
-  Book, Dish, Figure, Mark, Portions, Recipe, Refusal, is_filled_in, keeps_sales_and_other_days,
-  keeps_the_rest, parse_batch, parse_limit, parse_name, parse_portions, parse_price,
+  Book, Dish, Figure, Mark, Portions, Recipe, Refusal, changes_only_prepared,
+  changes_only_prepared_on, is_filled_in, parse_batch, parse_limit, parse_name, parse_portions,
+  parse_price,
 }
 import ./plan { Plan }
 import ./prep_list { PrepList }
@@ -123,13 +124,6 @@ pub fn App.date(self) -> Date {
   if @screen == :plan { @plan_day } else { @day }
 }
 
-// The day has an entry with no sales, and nothing but its Prepared differs from what was there.
-spec fn has_only_new_prepared(before: Dish, after: Dish, date: Date) -> Bool {
-  entry = after.entries.get(date) else return false
-  earlier = before.entries.get(date) else return entry.sold is none
-  earlier.sold is none and keeps_the_rest(earlier, entry, :prepared)
-}
-
 // Only the selected dish's entry for the day on Days, and its quantity on Plan, may differ. Saving
 // a list may also change the planned day's Prepared, where no sales are entered.
 spec fn keeps_other_figures(before: App, action: Action, after: Book) -> Bool {
@@ -143,8 +137,7 @@ spec fn keeps_other_figures(before: App, action: Action, after: Book) -> Bool {
               and date == before.day
               and (action is not :save_list or before.screen != :plan))
             or (action is :save_list
-              and date == before.plan_day
-              and has_only_new_prepared(dish, after.dishes[at], date))
+              and changes_only_prepared_on(dish, after.dishes[at], before.plan_day, date))
             or after.dishes[at].entries.get(date) == dish.entries.get(date)
         }
         and every date: Date {
@@ -154,19 +147,10 @@ spec fn keeps_other_figures(before: App, action: Action, after: Book) -> Bool {
     }
 }
 
-// Each dish's entry for the day is as it was, or has just a new Prepared.
-spec fn only_fills_in(before: Book, after: Book, date: Date) -> Bool {
-  after.dishes.size == before.dishes.size and every at, dish in before.dishes {
-    has_only_new_prepared(dish, after.dishes[at], date)
-      or after.dishes[at].entries.get(date) == dish.entries.get(date)
-  }
-}
-
 // The key that saves a list first enters what she was typing.
 proof fn list_keeps_other_figures(before: App, entered: Book, after: Book) {
   require keeps_other_figures(before, :save_list, entered)
-  require keeps_sales_and_other_days(entered, after, before.plan_day)
-  require only_fills_in(entered, after, before.plan_day)
+  require changes_only_prepared(entered, after, before.plan_day)
   claim keeps_other_figures(before, :save_list, after)
 }
 
@@ -480,8 +464,7 @@ fn App.save_list(edit self) {
   claim if fails { identical(self, old self) }
 
   // **Saving a list changes no other day's figures, and none of a dish whose sales are entered.**
-  claim keeps_sales_and_other_days(old @book.value, @book.value, @plan_day)
-  claim only_fills_in(old @book.value, @book.value, @plan_day)
+  claim changes_only_prepared(old @book.value, @book.value, @plan_day)
 
   // **One undo takes back all of it,** and there's nothing more to undo if no figure changed.
   claim if @book.value == old @book.value {

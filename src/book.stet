@@ -137,7 +137,7 @@ pub fn Book.toggle(edit self, date: Date, mark: Mark) {
 }
 
 // The two entries differ in this figure at most.
-pub spec fn keeps_the_rest(before: Entry, after: Entry, figure: Figure) -> Bool {
+spec fn keeps_the_rest(before: Entry, after: Entry, figure: Figure) -> Bool {
   (figure == :prepared or after.prepared == before.prepared)
     and (figure == :sold or after.sold == before.sold)
     and (figure == :cost or after.cost == before.cost)
@@ -178,45 +178,39 @@ pub fn Dish.enter(edit self, date: Date, figure: Figure, text: Str) {
   }
 }
 
-// Nothing differs but the day's entries that have no sales, so no sellout is made or erased.
-pub spec fn keeps_sales_and_other_days(before: Book, after: Book, date: Date) -> Bool {
+// **What saving a list may change:** the day's Prepared, for a dish with no sales that day, and
+// nothing else. So it never makes or erases a sellout.
+pub spec fn changes_only_prepared(before: Book, after: Book, date: Date) -> Bool {
   identical(after, Book { ..before, dishes: after.dishes })
     and after.dishes.size == before.dishes.size
     and every at, dish in before.dishes {
-      keeps_sales_and_other_entries(dish, after.dishes[at], date)
+      identical(after.dishes[at], Dish { ..dish, entries: after.dishes[at].entries })
+        and every day: Date { changes_only_prepared_on(dish, after.dishes[at], date, day) }
     }
 }
 
-spec fn keeps_sales_and_other_entries(before: Dish, after: Dish, date: Date) -> Bool {
-  identical(after, Dish { ..before, entries: after.entries })
-    and sold_on(after, date) == sold_on(before, date)
-    and every day: Date {
-      (day == date and sold_on(before, day) is none)
-        or after.entries.get(day) == before.entries.get(day)
-    }
+// That rule, for one dish's entry on any `day`, when the list is for `date`.
+pub spec fn changes_only_prepared_on(before: Dish, after: Dish, date: Date, day: Date) -> Bool {
+  if after.entries.get(day) == before.entries.get(day) { return true }
+  entry = after.entries.get(day) else return false
+  day == date
+    and entry.sold is none
+    and if before.entries.get(day) is some(earlier) { keeps_the_rest(earlier, entry, :prepared) }
 }
 
-spec fn sold_on(dish: Dish, date: Date) -> Portions? { (try dish.entries.get(date)).sold }
-
-// The day has these portions, unless its sales were entered. Only a new entry takes the menu's cost
-// and price.
+// **What it puts there:** the list's portions, unless the dish has sales. A new entry takes the
+// menu's cost and price.
 pub spec fn is_filled_in(before: Dish, after: Dish, date: Date, portions: Int) -> Bool {
   entry = after.entries.get(date) else return false
-  if before.entries.get(date) is some(earlier) {
-    keeps_the_rest(earlier, entry, :prepared)
-      and entry.prepared == if earlier.sold is none { portions } else { earlier.prepared }
-  } else {
-    entry.prepared == portions
-      and entry.sold is none
-      and entry.cost == before.recipe.cost
-      and entry.price == before.recipe.price
-  }
+  (entry.sold is not none or entry.prepared == portions)
+    and (before.entries.has(date)
+      or (entry.cost == before.recipe.cost and entry.price == before.recipe.price))
 }
 
 // A dish whose sales are entered keeps its figures, since they say whether it sold out.
 pub fn Book.fill_prepared(edit self, date: Date, portions: [Portions]) {
   require portions.size == @dishes.size
-  claim keeps_sales_and_other_days(old self, self, date)
+  claim changes_only_prepared(old self, self, date)
   claim every at, dish in old @dishes { is_filled_in(dish, @dishes[at], date, portions[at]) }
 
   for at, prepared in portions {
