@@ -1,36 +1,14 @@
 // Works out a day's plan: how many portions to suggest for each dish, and how many she'll prepare.
-part proofs/plan
+//
+// `make` has the steps, which follow it in order. plan/rules.stet spells out what they claim, and
+// proofs/plan.stet has the lemmas that prove it.
+part plan/line, plan/rules, proofs/plan
 
 import time { Date }
 import ./book { Book, Dish, Limit, Portions, Recipe, max_portions }
 import ./capacity { Offer }
 import ./demand { Demand, certain }
 import ./history { History }
-
-pub type Evidence = too_thin | always_sold_out | often_sold_out | enough
-
-// One dish in the plan.
-pub data Line {
-  recipe: Recipe,
-  history: History,
-  evidence: Evidence,
-  // This is none if the history is too thin.
-  demand: Demand?,
-  limit: Limit?,
-  // The batches that its limit calls for.
-  needed_batches: Size,
-  // All of those if there was room for them, and otherwise none.
-  reserved_batches: Size = 0,
-  // The batches that would earn the most if the stall had room for everything, and the dish no
-  // limit.
-  ideal_batches: Size,
-  // The batches that it gets in the best mix that fits the stall's capacity, with those reserved.
-  mix_batches: Size = 0,
-  // It gets one more, out of the room that's left over, to find out more about its demand.
-  has_extra_batch: Bool = false,
-  // The portions that she typed instead.
-  wanted: Portions?,
-}
 
 pub data Plan {
   date: Date,
@@ -40,191 +18,7 @@ pub data Plan {
   limits_cost: Int?,
 }
 
-// Earnings are in billionths of a cent.
-const dollar = 100 * certain
-
-pub fn Line.suggested_batches(self) -> Size {
-  @mix_batches + if @has_extra_batch { 1 } else { 0 }
-}
-
-pub fn Line.suggested(self) -> Int {
-  claim result == suggestion_for(self)
-
-  @suggested_batches() * @recipe.batch
-}
-
-// What she typed, rounded up to whole batches, or else the suggestion.
-pub fn Line.batches(self) -> Size {
-  if @wanted is some(portions) { portions.ceil_div(@recipe.batch) } else { @suggested_batches() }
-}
-
-pub fn Line.portions(self) -> Size { @batches() * @recipe.batch }
-
-// A trial is an extra batch, or more than any similar day had the chance to sell.
-pub fn Line.is_trial(self) -> Bool {
-  @has_extra_batch
-    or (@demand is some(known) and known.is_open_ended() and @suggested() > known.most_sold())
-}
-
-// Whether the dish gets an extra batch if there's room for one.
-pub fn Line.needs_extra_batch(self) -> Bool {
-  @evidence == :often_sold_out
-    and @demand is some(known)
-    and 0 < @mix_batches * @recipe.batch <= known.most_sold()
-}
-
 pub fn Plan.portions(self) -> Int { @lines.sum(line => line.portions()) }
-
-// The spec doesn't give a number, so five is this program's own.
-spec fn is_honest(line: Line) -> Bool {
-  (line.evidence == :too_thin) == (line.history.days.size < 5)
-    and (line.evidence == :too_thin) == (line.demand is none)
-    and (line.evidence == :always_sold_out)
-      == (line.history.days.size >= 5
-        and every day in line.history.days { day.observation.is_sold_out })
-    and (line.evidence == :often_sold_out)
-      == (line.history.days.size >= 5
-        and line.history.days.size < 2 * line.history.days.count(day => day.observation.is_sold_out)
-        and any day in line.history.days { not day.observation.is_sold_out })
-}
-
-spec fn is_estimated_from_history(line: Line) -> Bool {
-  if line.demand is some(known) {
-    every day in line.history.days { day.observation.sold < known.chances.size }
-      and any day in line.history.days { day.observation.sold == known.chances.size - 1 }
-      and every served, chance in known.chances {
-        chance == demand.kaplan_meier(line.history.days.map(day => day.observation), served)
-      }
-  }
-}
-
-// What so many batches are expected to earn at the menu's prices, in billionths of a cent.
-spec fn earnings(recipe: Recipe, estimate: Demand?, batches: Int) -> Int {
-  known = estimate else return 0
-  known.sales(batches * recipe.batch) * recipe.price.units
-    - batches * recipe.batch * certain * recipe.cost.units
-}
-
-// Thin history supports no batches, and other history at most one past the most that was sold.
-spec fn is_supported(recipe: Recipe, estimate: Demand?, batches: Int) -> Bool {
-  batches == 0
-    or (estimate is some(known)
-      and batches > 0
-      and (batches - 1) * recipe.batch < known.chances.size)
-}
-
-// The fewest batches that meet the limit, or else the first that pass the most that was sold.
-spec fn is_need(recipe: Recipe, estimate: Demand?, limit: Limit?, batches: Int) -> Bool {
-  known = estimate else return batches == 0
-  percent = limit else return batches == 0
-  batches >= 1
-    and is_supported(recipe, estimate, batches)
-    and (known.meets(percent, batches * recipe.batch)
-      or batches * recipe.batch >= known.chances.size)
-    and every fewer in 1..batches { not known.meets(percent, fewer * recipe.batch) }
-}
-
-// The capacity, less the whole batches that she typed for the dishes with thin history.
-spec fn room_to_share(capacity: Int, lines: [Line]) -> Int {
-  max(capacity - lines.sum(line => set_aside_for(line)), 0)
-}
-
-spec fn set_aside_for(line: Line) -> Int {
-  if line.evidence != :too_thin { return 0 }
-  ((line.wanted else 0) + line.recipe.batch - 1) / line.recipe.batch * line.recipe.batch
-}
-
-// A mix has a number of batches for each dish.
-spec fn is_possible(mix: [Size], lines: [Line], room: Int) -> Bool {
-  mix.size == lines.size
-    and every at, line in lines { is_supported(line.recipe, line.demand, mix[at]) }
-    and range_list(0, lines.size).sum(at => mix[at] * lines[at].recipe.batch) <= room
-}
-
-spec fn earnings_of(mix: [Size], lines: [Line]) -> Int {
-  require mix.size == lines.size
-
-  range_list(0, lines.size).sum(at => earnings(lines[at].recipe, lines[at].demand, mix[at]))
-}
-
-// It's the best of those that give each dish its reserved batches.
-spec fn is_best_mix(lines: [Line], room: Int) -> Bool {
-  every mix: List<Size> {
-    if is_possible(mix, lines, room)
-        and every at, line in lines { mix[at] >= line.reserved_batches } {
-      earnings_of(mix, lines) <= mix_earnings(lines)
-    }
-  }
-}
-
-spec fn mix_earnings(lines: [Line]) -> Int {
-  lines.sum(line => earnings(line.recipe, line.demand, line.mix_batches))
-}
-
-// With nothing reserved, some mix would earn this much more, to the nearest dollar, and none would
-// beat that.
-spec fn is_cost_of_limits(lines: [Line], room: Int, cost: Int) -> Bool {
-  unlimited = mix_earnings(lines) + cost * dollar
-  every mix: List<Size> {
-    if is_possible(mix, lines, room) { earnings_of(mix, lines) < unlimited + dollar / 2 }
-  }
-    and any mix: List<Size> {
-      is_possible(mix, lines, room) and earnings_of(mix, lines) >= unlimited - dollar / 2
-    }
-}
-
-// Each of the batches past those reserved adds to what the dish is expected to earn.
-spec fn all_pay(recipe: Recipe, estimate: Demand?, reserved: Int, batches: Int) -> Bool {
-  every count in reserved..batches {
-    earnings(recipe, estimate, count + 1) > earnings(recipe, estimate, count)
-  }
-}
-
-// The dish's share of the mix is its reserved batches, and then only batches that pay.
-spec fn is_justified(line: Line) -> Bool {
-  line.mix_batches >= line.reserved_batches
-    and is_supported(line.recipe, line.demand, line.mix_batches)
-    and all_pay(line.recipe, line.demand, line.reserved_batches, line.mix_batches)
-}
-
-// A need is reserved whole if it fits what those above it have left, and otherwise not at all.
-spec fn are_reserved_in_order(lines: [Line], room: Int) -> Bool {
-  every at, line in lines {
-    if reserved_portions(lines[..at]) + line.needed_batches * line.recipe.batch <= room {
-      line.reserved_batches == line.needed_batches
-    } else {
-      line.reserved_batches == 0
-    }
-  }
-}
-
-spec fn reserved_portions(lines: [Line]) -> Int {
-  lines.sum(line => line.reserved_batches * line.recipe.batch)
-}
-
-spec fn mix_portions(lines: [Line]) -> Int {
-  lines.sum(line => line.mix_batches * line.recipe.batch)
-}
-
-spec fn extra_portions(lines: [Line]) -> Int {
-  lines.sum(line => if line.has_extra_batch { line.recipe.batch } else { 0 })
-}
-
-// The best mix and the extra batch together.
-spec fn suggestion_for(line: Line) -> Int {
-  line.mix_batches * line.recipe.batch + if line.has_extra_batch { line.recipe.batch } else { 0 }
-}
-
-// The dish often sold out, its share of the mix is something that a similar day sold, and a batch
-// fits in what the mix and the extra batches above it have left.
-spec fn is_due_extra_batch(line: Line, spare: Int) -> Bool {
-  line.evidence == :often_sold_out
-    and line.mix_batches > 0
-    and any day in line.history.days {
-      line.mix_batches * line.recipe.batch <= day.observation.sold
-    }
-    and line.recipe.batch <= spare
-}
 
 pub fn make(book: Book, date: Date) -> Plan {
   claim result.date == date and result.capacity == book.capacity
@@ -317,33 +111,53 @@ pub fn make(book: Book, date: Date) -> Plan {
   Plan { date, capacity: book.capacity, lines, limits_cost }
 }
 
-fn cost_of_limits(lines: [Line], room: Portions) -> Int {
-  proved require mix_portions(lines) <= room
-    and every line in lines { is_supported(line.recipe, line.demand, line.mix_batches) }
-  claim result >= 0 and is_cost_of_limits(lines, room, result)
+fn study(book: Book, dish: Dish, date: Date) -> Line {
+  claim is_honest(result) and is_estimated_from_history(result) and result.recipe == dish.recipe
+  claim result.history == history.similar_days(book, dish, date) and result.limit == dish.limit
+  claim result.wanted == dish.wanted.get(date) and suggestion_for(result) == 0
+  claim is_need(result.recipe, result.demand, result.limit, result.needed_batches)
 
-  unlimited = with_best_mix(lines.map(line => Line { ..line, reserved_batches: 0 }), room)
-
-  proof mix_carries_over(lines, unlimited, room)
-  proof mix_carries_over(unlimited, lines, room)
-  prove every mix: List<Size> {
-    if is_possible(mix, lines, room) { earnings_of(mix, lines) <= mix_earnings(unlimited) }
-  } by {
-    mix_is_judged_alike(unlimited, lines, mix, room)
+  similar = history.similar_days(book, dish, date)
+  evidence = judge(similar)
+  estimate: Demand? = if evidence == :too_thin {
+    none
+  } else {
+    demand.estimate(similar.days.map(day => day.observation))
   }
 
-  (total_earnings(unlimited) - total_earnings(lines) + dollar / 2).floor_div(dollar)
+  needed_batches = need_for(dish.recipe, estimate, dish.limit)
+  ideal_batches = offer_for(dish.recipe, estimate, 0).profits.size - 1
+  Line {
+    recipe: dish.recipe,
+    history: similar,
+    evidence,
+    demand: estimate,
+    limit: dish.limit,
+    needed_batches,
+    ideal_batches,
+    wanted: dish.wanted.get(date),
+  }
 }
 
-fn total_earnings(lines: [Line]) -> Int {
-  claim result == mix_earnings(lines)
+fn judge(similar: History) -> Evidence {
+  if similar.days.size < history.min_days { return :too_thin }
+  if similar.days.all(day => day.observation.is_sold_out) { return :always_sold_out }
+  if similar.sellouts() * 2 > similar.days.size { :often_sold_out } else { :enough }
+}
 
-  var total = 0
-  for line in lines {
-    total += expected_earnings(line.recipe, line.demand, line.mix_batches)
+// It stops at the first batch past the most that was sold, since history can't tell whether any
+// more would lower the chance.
+fn need_for(recipe: Recipe, estimate: Demand?, limit: Limit?) -> Size {
+  claim is_need(recipe, estimate, limit, result)
+
+  known = estimate else return 0
+  percent = limit else return 0
+  first_past = known.most_sold() / recipe.batch + 1
+  for batches in 1..first_past {
+    if known.sellout_percent(batches * recipe.batch) <= percent { return batches }
   }
 
-  total
+  first_past
 }
 
 fn with_reserves(studied: [Line], room: Portions) -> List<Line> {
@@ -395,99 +209,6 @@ fn with_best_mix(lines: [Line], room: Portions) -> List<Line> {
   mix
 }
 
-// The lines are the first of the mix, with no change but the extra batches that they're due.
-spec fn are_given_in_order(mix: [Line], lines: [Line], spare: Int) -> Bool {
-  lines.size <= mix.size and every at, line in lines {
-    identical(line, Line { ..mix[at], has_extra_batch: line.has_extra_batch })
-      and line.has_extra_batch == is_due_extra_batch(line, spare - extra_portions(lines[..at]))
-  }
-}
-
-// When most days sold out, the top of the estimate rests on the few that didn't, so another batch
-// may sell even if it isn't expected to pay. One that fits is within the limit on portions, since
-// the capacity is.
-fn with_extra_batches(mix: [Line], spare: Int) -> List<Line> {
-  proved require spare >= 0
-    and every line in mix { is_estimated_from_history(line) and is_honest(line) }
-  claim result.size == mix.size and extra_portions(result) <= spare
-  claim are_given_in_order(mix, result, spare)
-
-  var lines = List<Line>(), left = spare
-  for at, line in mix {
-    invariant lines.size == at and 0 <= left and left == spare - extra_portions(lines)
-
-    has_extra_batch = line.needs_extra_batch() and line.recipe.batch <= left
-    if has_extra_batch { left -= line.recipe.batch }
-    lines.push(Line { ..line, has_extra_batch })
-  }
-
-  lines
-}
-
-fn study(book: Book, dish: Dish, date: Date) -> Line {
-  claim is_honest(result) and is_estimated_from_history(result) and result.recipe == dish.recipe
-  claim result.history == history.similar_days(book, dish, date) and result.limit == dish.limit
-  claim result.wanted == dish.wanted.get(date) and suggestion_for(result) == 0
-  claim is_need(result.recipe, result.demand, result.limit, result.needed_batches)
-
-  similar = history.similar_days(book, dish, date)
-  evidence = judge(similar)
-  estimate: Demand? = if evidence == :too_thin {
-    none
-  } else {
-    demand.estimate(similar.days.map(day => day.observation))
-  }
-
-  needed_batches = need_for(dish.recipe, estimate, dish.limit)
-  ideal_batches = offer_for(dish.recipe, estimate, 0).profits.size - 1
-  Line {
-    recipe: dish.recipe,
-    history: similar,
-    evidence,
-    demand: estimate,
-    limit: dish.limit,
-    needed_batches,
-    ideal_batches,
-    wanted: dish.wanted.get(date),
-  }
-}
-
-// It stops at the first batch past the most that was sold, since history can't tell whether any
-// more would lower the chance.
-fn need_for(recipe: Recipe, estimate: Demand?, limit: Limit?) -> Size {
-  claim is_need(recipe, estimate, limit, result)
-
-  known = estimate else return 0
-  percent = limit else return 0
-  first_past = known.most_sold() / recipe.batch + 1
-  for batches in 1..first_past {
-    if known.sellout_percent(batches * recipe.batch) <= percent { return batches }
-  }
-
-  first_past
-}
-
-fn judge(similar: History) -> Evidence {
-  if similar.days.size < history.min_days { return :too_thin }
-  if similar.days.all(day => day.observation.is_sold_out) { return :always_sold_out }
-  if similar.sellouts() * 2 > similar.days.size { :often_sold_out } else { :enough }
-}
-
-// The offer has what the reserved batches earn with each number of others, and ends only where the
-// next batch wouldn't pay, isn't supported by the history or could never fit.
-spec fn is_offer_for(recipe: Recipe, estimate: Demand?, reserved: Int, offer: Offer) -> Bool {
-  next = reserved + offer.profits.size
-  offer.batch == recipe.batch
-    and every count, profit in offer.profits {
-      profit == earnings(recipe, estimate, reserved + count)
-    }
-    and is_supported(recipe, estimate, next - 1)
-    and all_pay(recipe, estimate, reserved, next - 1)
-    and (earnings(recipe, estimate, next) <= earnings(recipe, estimate, next - 1)
-      or not is_supported(recipe, estimate, next)
-      or next * recipe.batch > max_portions)
-}
-
 // On top of those that are reserved, offers each batch that's expected to bring in more than it
 // costs, in billionths of a cent. Each is less likely to sell than the one before, so the first
 // that doesn't pay ends the offer.
@@ -522,6 +243,59 @@ fn offer_for(recipe: Recipe, estimate: Demand?, reserved: Size) -> Offer {
   }
 
   Offer { batch, profits }
+}
+
+// When most days sold out, the top of the estimate rests on the few that didn't, so another batch
+// may sell even if it isn't expected to pay. One that fits is within the limit on portions, since
+// the capacity is.
+fn with_extra_batches(mix: [Line], spare: Int) -> List<Line> {
+  proved require spare >= 0
+    and every line in mix { is_estimated_from_history(line) and is_honest(line) }
+  claim result.size == mix.size and extra_portions(result) <= spare
+  claim are_given_in_order(mix, result, spare)
+
+  var lines = List<Line>(), left = spare
+  for at, line in mix {
+    invariant lines.size == at and 0 <= left and left == spare - extra_portions(lines)
+
+    has_extra_batch = line.needs_extra_batch() and line.recipe.batch <= left
+    if has_extra_batch { left -= line.recipe.batch }
+    lines.push(Line { ..line, has_extra_batch })
+  }
+
+  lines
+}
+
+fn cost_of_limits(lines: [Line], room: Portions) -> Int {
+  proved require mix_portions(lines) <= room
+    and every line in lines { is_supported(line.recipe, line.demand, line.mix_batches) }
+  claim result >= 0 and is_cost_of_limits(lines, room, result)
+
+  unlimited = with_best_mix(lines.map(line => Line { ..line, reserved_batches: 0 }), room)
+
+  proof mix_carries_over(lines, unlimited, room)
+  proof mix_carries_over(unlimited, lines, room)
+  prove every mix: List<Size> {
+    if is_possible(mix, lines, room) { earnings_of(mix, lines) <= mix_earnings(unlimited) }
+  } by {
+    mix_is_judged_alike(unlimited, lines, mix, room)
+  }
+
+  (total_earnings(unlimited) - total_earnings(lines) + dollar / 2).floor_div(dollar)
+}
+
+// Earnings are in billionths of a cent.
+const dollar = 100 * certain
+
+fn total_earnings(lines: [Line]) -> Int {
+  claim result == mix_earnings(lines)
+
+  var total = 0
+  for line in lines {
+    total += expected_earnings(line.recipe, line.demand, line.mix_batches)
+  }
+
+  total
 }
 
 fn expected_earnings(recipe: Recipe, estimate: Demand?, batches: Size) -> Int {
