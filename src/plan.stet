@@ -21,96 +21,27 @@ pub data Plan {
 pub fn Plan.portions(self) -> Int { @lines.sum(line => line.portions()) }
 
 pub fn make(book: Book, date: Date) -> Plan {
-  claim result.date == date and result.capacity == book.capacity
-  claim result.lines.size == book.dishes.size
-
-  // **Suggestions, with every trial, are whole batches within the capacity,** and go at most one
-  // batch past the most that a similar day sold.
-  claim result.lines.sum(line => suggestion_for(line)) <= book.capacity
-  claim result.lines.sum(line => suggestion_for(line)) <= room_to_share(book.capacity, result.lines)
-  claim every line in result.lines {
-    suggestion_for(line) == 0 or any day in line.history.days {
-      suggestion_for(line) <= day.observation.sold + line.recipe.batch
-    }
-  }
-
-  // **Thin or sold-out history is flagged,** and thin history gets no suggestion.
-  claim every at, line in result.lines {
-    line.recipe == book.dishes[at].recipe
-      and line.limit == book.dishes[at].limit
-      and line.wanted == book.dishes[at].wanted.get(date)
-      and line.history == history.similar_days(book, book.dishes[at], date)
-      and is_honest(line)
-      and (line.evidence != :too_thin or suggestion_for(line) == 0)
-  }
-
-  // The estimate comes from those similar days and no others.
-  claim every line in result.lines { is_estimated_from_history(line) }
-
-  // In menu order, what each limit needs is reserved if all of it fits.
-  claim are_reserved_in_order(result.lines, room_to_share(book.capacity, result.lines))
-  claim every line in result.lines {
-    is_need(line.recipe, line.demand, line.limit, line.needed_batches)
-  }
-
-  // **No mix of whole batches that fits, and has the reserved ones, would earn more.** No other
-  // batch of the mix loses money.
-  claim is_best_mix(result.lines, room_to_share(book.capacity, result.lines))
-  claim mix_portions(result.lines) <= room_to_share(book.capacity, result.lines)
-  claim every line in result.lines { is_justified(line) }
-
-  // So only a limit that she has set can put a losing batch in the mix.
-  claim every line in result.lines { line.limit is not none or line.reserved_batches == 0 }
-
-  // The room that the mix leaves goes to the dishes that often sold out, in menu order.
-  claim every at, line in result.lines {
-    line.has_extra_batch == is_due_extra_batch(
-      line,
-      room_to_share(book.capacity, result.lines)
-        - mix_portions(result.lines)
-        - extra_portions(result.lines[..at]),
-    )
-  }
-
-  claim (result.limits_cost is none) == every dish in book.dishes { dish.limit is none }
-  claim if result.limits_cost is some(cost) {
-    cost >= 0 and is_cost_of_limits(result.lines, room_to_share(book.capacity, result.lines), cost)
-  }
+  claim is_drawn_from(book, date, result)
+  claim stays_within_bounds(result)
+  claim owns_up_to_its_history(result)
+  claim reserves_what_limits_need(result)
+  claim earns_the_most(result)
+  claim gives_out_spare_room(result)
+  claim says_what_limits_cost(book, result)
 
   studied = book.dishes.map(dish => study(book, dish, date))
-
-  // The sheet can't weigh a dish with thin history against the rest, so it takes her word for it.
-  set_aside = studied.sum(line => if line.evidence == :too_thin { line.portions() } else { 0 })
-  room = max(book.capacity - set_aside, 0)
+  room = room_for_suggestions(book.capacity, studied)
   reserved = with_reserves(studied, room)
   mix = with_best_mix(reserved, room)
   lines = with_extra_batches(mix, room - mix.sum(line => line.mix_batches * line.recipe.batch))
-
-  prove every at, line in lines {
-    identical(line, Line { ..mix[at], has_extra_batch: line.has_extra_batch })
-  }
-
-  prove every at, line in lines {
-    set_aside_for(line)
-      == if studied[at].evidence == :too_thin { studied[at].portions() } else { 0 }
-  }
-
-  prove room == room_to_share(book.capacity, lines)
-  proof suggestions_add_up(lines)
-  prove mix_portions(lines) == mix_portions(mix)
-  proof best_mix_stays_best(mix, lines, room)
-  proof reserves_stay_in_order(reserved, lines, room)
-  prove mix_portions(lines) + extra_portions(lines) <= room
-  prove every at, line in lines {
-    line.has_extra_batch
-      == is_due_extra_batch(line, room - mix_portions(lines) - extra_portions(lines[..at]))
-  }
+  proof later_steps_keep_earlier_rules(book.capacity, studied, reserved, mix, lines)
 
   has_limits = book.dishes.any(dish => dish.limit is not none)
   limits_cost: Int? = if has_limits { cost_of_limits(lines, room) } else { none }
   Plan { date, capacity: book.capacity, lines, limits_cost }
 }
 
+// Finds a dish's similar days, and what they say about it by itself.
 fn study(book: Book, dish: Dish, date: Date) -> Line {
   claim is_honest(result) and is_estimated_from_history(result) and result.recipe == dish.recipe
   claim result.history == history.similar_days(book, dish, date) and result.limit == dish.limit
@@ -158,6 +89,15 @@ fn need_for(recipe: Recipe, estimate: Demand?, limit: Limit?) -> Size {
   }
 
   first_past
+}
+
+// The sheet can't weigh a dish with thin history against the rest, so it takes her word for it.
+fn room_for_suggestions(capacity: Portions, studied: [Line]) -> Portions {
+  proved require every line in studied { suggestion_for(line) == 0 }
+  claim result == room_to_share(capacity, studied)
+
+  set_aside = studied.sum(line => if line.evidence == :too_thin { line.portions() } else { 0 })
+  max(capacity - set_aside, 0)
 }
 
 fn with_reserves(studied: [Line], room: Portions) -> List<Line> {

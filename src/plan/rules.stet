@@ -1,6 +1,78 @@
-// The rules that a plan is proved to keep, and the terms that they use, in the order of its steps.
-// None of this is ever run.
+// The rules that a plan is proved to keep, and then the terms that they use, in the order of its
+// steps. None of this is ever run.
 part of plan
+
+// ## What `make` claims
+
+// It's for that day, and has each dish as the book does, with its similar days.
+spec fn is_drawn_from(book: Book, date: Date, day: Plan) -> Bool {
+  day.date == date
+    and day.capacity == book.capacity
+    and day.lines.size == book.dishes.size
+    and every at, line in day.lines {
+      line.recipe == book.dishes[at].recipe
+        and line.limit == book.dishes[at].limit
+        and line.wanted == book.dishes[at].wanted.get(date)
+        and line.history == history.similar_days(book, book.dishes[at], date)
+    }
+}
+
+// **Suggestions, with every trial, are whole batches within the capacity,** and go at most one
+// batch past the most that a similar day sold.
+spec fn stays_within_bounds(day: Plan) -> Bool {
+  day.lines.sum(line => suggestion_for(line)) <= day.capacity
+    and day.lines.sum(line => suggestion_for(line)) <= room_to_share(day.capacity, day.lines)
+    and every line in day.lines {
+      suggestion_for(line) == 0 or any past in line.history.days {
+        suggestion_for(line) <= past.observation.sold + line.recipe.batch
+      }
+    }
+}
+
+// **Thin or sold-out history is flagged,** and thin history gets no suggestion. The estimate comes
+// from the similar days and no others.
+spec fn owns_up_to_its_history(day: Plan) -> Bool {
+  every line in day.lines {
+    is_honest(line)
+      and (line.evidence != :too_thin or suggestion_for(line) == 0)
+      and is_estimated_from_history(line)
+  }
+}
+
+// In menu order, what each limit needs is reserved if all of it fits. So only a limit that she has
+// set can put a losing batch in the mix.
+spec fn reserves_what_limits_need(day: Plan) -> Bool {
+  are_reserved_in_order(day.lines, room_to_share(day.capacity, day.lines))
+    and every line in day.lines {
+      is_need(line.recipe, line.demand, line.limit, line.needed_batches)
+        and (line.limit is not none or line.reserved_batches == 0)
+    }
+}
+
+// **No mix of whole batches that fits, and has the reserved ones, would earn more.** No other
+// batch of the mix loses money.
+spec fn earns_the_most(day: Plan) -> Bool {
+  room = room_to_share(day.capacity, day.lines)
+  is_best_mix(day.lines, room)
+    and mix_portions(day.lines) <= room
+    and every line in day.lines { is_justified(line) }
+}
+
+// The room that the mix leaves goes to the dishes that often sold out, in menu order.
+spec fn gives_out_spare_room(day: Plan) -> Bool {
+  spare = room_to_share(day.capacity, day.lines) - mix_portions(day.lines)
+  every at, line in day.lines {
+    line.has_extra_batch == is_due_extra_batch(line, spare - extra_portions(day.lines[..at]))
+  }
+}
+
+// It has a cost exactly when a dish has a limit.
+spec fn says_what_limits_cost(book: Book, day: Plan) -> Bool {
+  (day.limits_cost is none) == every dish in book.dishes { dish.limit is none }
+    and if day.limits_cost is some(cost) {
+      cost >= 0 and is_cost_of_limits(day.lines, room_to_share(day.capacity, day.lines), cost)
+    }
+}
 
 // ## A dish's history
 

@@ -1,6 +1,39 @@
 // The lemmas behind the claims in plan.stet.
 part of plan
 
+// Each step of `make` changes only its own field of a line, so what the earlier ones gave still
+// holds.
+proof fn later_steps_keep_earlier_rules(
+  capacity: Portions,
+  studied: [Line],
+  reserved: [Line],
+  mix: [Line],
+  lines: [Line],
+) {
+  spec room = room_to_share(capacity, studied)
+
+  require studied.size == reserved.size == mix.size == lines.size
+  require are_reserved_in_order(reserved, room) and every at, line in reserved {
+    identical(line, Line { ..studied[at], reserved_batches: line.reserved_batches })
+  }
+
+  require is_best_mix(mix, room) and every at, line in mix {
+    identical(line, Line { ..reserved[at], mix_batches: line.mix_batches })
+  }
+
+  require are_given_in_order(mix, lines, room - mix_portions(mix))
+  require mix_portions(mix) + extra_portions(lines) <= room
+
+  claim room_to_share(capacity, lines) == room and mix_portions(lines) == mix_portions(mix)
+  claim lines.sum(line => suggestion_for(line)) <= room <= capacity
+  claim are_reserved_in_order(lines, room) and is_best_mix(lines, room)
+
+  prove every at, line in lines { set_aside_for(line) == set_aside_for(studied[at]) }
+  suggestions_add_up(lines)
+  best_mix_stays_best(mix, lines, room)
+  reserves_stay_in_order(reserved, lines, room)
+}
+
 proof fn portions_add_up(lines: [Line], offers: [Offer], counts: [Size]) {
   require lines.size == counts.size <= offers.size
   require every at, line in lines {
