@@ -6,13 +6,16 @@
 // where its food ran out. So it's a lower bound, and never a sign that the queue ended.
 part proofs/demand
 
-import ./book { Portions, max_portions }
+import ./book { Limit, Portions, max_portions }
 
 // A chance is a whole number of billionths. Each step rounds down, so a portion that would exactly
 // break even is never taken for one that pays.
 pub const certain = 1_000_000_000
 pub type Chance = Int where 0 <= it <= certain
 pub type Percent = Int where 0 <= it <= 100
+
+// A chance times a price is in billionths of a cent.
+pub const dollar = 100 * certain
 
 pub data Observation { sold: Portions, is_sold_out: Bool }
 
@@ -83,6 +86,11 @@ pub fn Demand.most_sold(self) -> Portions { @chances.size - 1 }
 // Whether demand may go past the most that was ever sold.
 pub fn Demand.is_open_ended(self) -> Bool { @chances[@most_sold()] > 0 }
 
+// Whether so many portions go past the best day's sellout, where demand is unknown.
+pub fn Demand.is_past_best_sellout(self, portions: Int) -> Bool {
+  portions > @most_sold() and @is_open_ended()
+}
+
 // The chance that one more portion is wanted after `served`. Past the most that was ever sold, it's
 // only an upper bound.
 pub fn Demand.chance_after(self, served: Size) -> Chance { @chances[min(served, @most_sold())] }
@@ -97,6 +105,13 @@ pub fn Demand.sellout_percent(self, prepared: Size) -> Percent {
   require prepared > 0
 
   (@chance_after(prepared - 1) * 100).ceil_div(certain)
+}
+
+// Whether so many portions are known to meet a limit on the chance of selling out. None never do.
+pub fn Demand.is_within_limit(self, limit: Limit, prepared: Size) -> Bool {
+  claim result == @meets(limit, prepared)
+
+  prepared > 0 and @sellout_percent(prepared) <= limit
 }
 
 // The last of so many portions has at most this chance of selling, before any rounding up. Past the

@@ -73,7 +73,7 @@ pub fn advice(line: Line) -> Text {
 pub fn about_limit(line: Line) -> Text? {
   limit = try line.limit
   needed = line.needed_batches * line.recipe.batch
-  enough: Text = if line.demand is some(known) and known.sellout_percent(needed) <= limit {
+  enough: Text = if line.demand is some(known) and known.is_within_limit(limit, needed) {
     "{needed.with_noun("portion", "portions")} would meet it"
   } else {
     "history can't tell what meets it"

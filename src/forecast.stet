@@ -61,9 +61,9 @@ pub fn of_line(line: Line) -> Forecast? {
   cost = line.recipe.cost.units
   Forecast {
     waste: rounded(whole - high, whole - low, certain),
-    waste_cost: rounded((whole - high) * cost, (whole - low) * cost, 100 * certain),
-    takings: rounded(low * price, high * price, 100 * certain),
-    profit: rounded(low * price - outlay, high * price - outlay, 100 * certain),
+    waste_cost: rounded((whole - high) * cost, (whole - low) * cost, demand.dollar),
+    takings: rounded(low * price, high * price, demand.dollar),
+    profit: rounded(low * price - outlay, high * price - outlay, demand.dollar),
   }
 }
 

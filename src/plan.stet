@@ -7,7 +7,7 @@ part plan/line, plan/rules, proofs/plan
 import time { Date }
 import ./book { Book, Dish, Limit, Portions, Recipe, max_portions }
 import ./capacity { Offer }
-import ./demand { Demand, certain }
+import ./demand { Demand, certain, dollar }
 import ./history { History }
 
 pub data Plan {
@@ -85,7 +85,7 @@ fn need_for(recipe: Recipe, estimate: Demand?, limit: Limit?) -> Size {
   percent = limit else return 0
   first_past = known.most_sold() / recipe.batch + 1
   for batches in 1..first_past {
-    if known.sellout_percent(batches * recipe.batch) <= percent { return batches }
+    if known.is_within_limit(percent, batches * recipe.batch) { return batches }
   }
 
   first_past
@@ -223,9 +223,6 @@ fn cost_of_limits(lines: [Line], room: Portions) -> Int {
 
   (total_earnings(unlimited) - total_earnings(lines) + dollar / 2).floor_div(dollar)
 }
-
-// Earnings are in billionths of a cent.
-const dollar = 100 * certain
 
 fn total_earnings(lines: [Line]) -> Int {
   claim result == mix_earnings(lines)

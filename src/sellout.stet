@@ -31,11 +31,7 @@ pub fn of_line(line: Line) -> Sellout {
   if prepared == 0 { return :nothing_prepared }
   known = line.demand else return :too_thin
   percent = known.sellout_percent(prepared)
-  if prepared > known.most_sold() and known.is_open_ended() {
-    :at_most(percent)
-  } else {
-    :exactly(percent)
-  }
+  if known.is_past_best_sellout(prepared) { :at_most(percent) } else { :exactly(percent) }
 }
 
 // Returns the dish's limit if she has to be warned that it may not be met.
@@ -43,10 +39,8 @@ pub fn unmet_limit(line: Line) -> Limit? {
   claim is_met_or_flagged(line, line.portions(), result)
 
   limit = try line.limit
-  match of_line(line) {
-    :exactly(percent) | :at_most(percent) => if percent <= limit { none } else { limit }
-    :nothing_prepared | :too_thin => limit
-  }
+  known = line.demand else return limit
+  if known.is_within_limit(limit, line.portions()) { none } else { limit }
 }
 
 // **A limit is either met by the estimate or flagged,** and nothing else is flagged.

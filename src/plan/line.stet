@@ -45,8 +45,7 @@ pub fn Line.portions(self) -> Size { @batches() * @recipe.batch }
 
 // A trial is an extra batch, or more than any similar day had the chance to sell.
 pub fn Line.is_trial(self) -> Bool {
-  @has_extra_batch
-    or (@demand is some(known) and known.is_open_ended() and @suggested() > known.most_sold())
+  @has_extra_batch or (@demand is some(known) and known.is_past_best_sellout(@suggested()))
 }
 
 // Whether the dish gets an extra batch if there's room for one.

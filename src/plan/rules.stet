@@ -251,11 +251,12 @@ spec fn suggestion_for(line: Line) -> Int {
 // With nothing reserved, some mix would earn this much more, to the nearest dollar, and none would
 // beat that.
 spec fn is_cost_of_limits(lines: [Line], room: Int, cost: Int) -> Bool {
-  unlimited = mix_earnings(lines) + cost * dollar
+  unit = 100 * certain
+  unlimited = mix_earnings(lines) + cost * unit
   every mix: List<Size> {
-    if is_possible(mix, lines, room) { earnings_of(mix, lines) < unlimited + dollar / 2 }
+    if is_possible(mix, lines, room) { earnings_of(mix, lines) < unlimited + unit / 2 }
   }
     and any mix: List<Size> {
-      is_possible(mix, lines, room) and earnings_of(mix, lines) >= unlimited - dollar / 2
+      is_possible(mix, lines, room) and earnings_of(mix, lines) >= unlimited - unit / 2
     }
 }
