@@ -119,6 +119,16 @@ test "a reserved batch that doesn't pay is said not to" {
   expect advice(line_with([(50, 1); 5], 10)) == "Its batches are for your limit, at a likely loss."
 }
 
+test "a dish that's past the batches that pay isn't said to lack room for a trial" {
+  days: List<(Portions, Portions)> = [(20, 20), (20, 20), (20, 20), (90, 30), (90, 80)]
+  var book = with_limits(dishes_with(["Laksa"], days, 40), [50])
+  book.dishes[0].recipe.cost = 4
+  line = plan.make(book, saturday).lines[0]
+  expect line.needs_extra_batch() and not line.has_extra_batch
+  expect advice(line)
+    == "3 of 5 days sold out.\nBatches past 30 are for your limit, at a likely loss."
+}
+
 test "it says when there was no room for a need" {
   expect advice(line_with(usual_history, 10, 50)) == "With more capacity, it would be 80."
   expect about_limit(line_with(usual_history, 10, 79))
