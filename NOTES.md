@@ -17,7 +17,6 @@
 These are the ones that neither SPEC.md nor README.md gives.
 
 ### The estimate and the plan
-- The capacity is one number: the most portions that the stall can prepare in a day, over all of its dishes.
 - A day counts for a dish only if some was prepared and the sales were entered. An open day that sold none of what was prepared is real zero demand.
 - A statistics package reads "censored at 60" as "more than 60", so it gives the sheet's curve if a sellout at 60 is entered as 59.
 - Leftovers are worth nothing, and a customer who's turned away costs only that sale.

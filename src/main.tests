@@ -480,6 +480,27 @@ test "however the clock moves, each key goes by the date on which it's pressed" 
 
 // ## The sample
 
+test "README.md's example gives its list on any day of the week" with scenarios {
+  scenarios.run(main, autostart: false, () => {
+    move_clock(24h * each(0..7))
+    program = start_command("--sample stall", has_terminal: true)
+    press(program, "", "Chicken rice")
+    press(program, "p", "too thin")
+    program.type_text("120\r40\r50\r45sq")
+    expect program.wait_for_exit(10s) == 0
+    expect (tomorrows_list() else "").lines() == [
+      "Prep list for {long_date_in(24h)}",
+      "",
+      "[ ] Chicken rice     15 batches of 8  120 portions",
+      "[ ] Roast duck rice   7 batches of 6   42 portions",
+      "[ ] Dumpling soup    5 batches of 10   50 portions",
+      "[ ] Braised egg      3 batches of 15   45 portions",
+      "",
+      "Total: 257 of the stall's 320 portions",
+    ]
+  })
+}
+
 test "the sample fills a new folder, and never replaces a sheet" with scenarios {
   scenarios.run(main, autostart: false, () => {
     program = start_command("stall --sample", has_terminal: true)
