@@ -29,7 +29,6 @@ proof fn later_steps_keep_earlier_rules(
   claim are_reserved_in_order(lines, room) and is_best_mix(lines, room)
 
   prove every at, line in lines { set_aside_for(line) == set_aside_for(studied[at]) }
-  suggestions_add_up(lines)
   best_mix_stays_best(mix, lines, room)
   reserves_stay_in_order(reserved, lines, room)
 }
@@ -45,12 +44,6 @@ proof fn portions_add_up(lines: [Line], offers: [Offer], counts: [Size]) {
   if lines.size > 0 {
     portions_add_up(lines[..lines.size - 1], offers, counts[..lines.size - 1])
   }
-}
-
-proof fn suggestions_add_up(lines: [Line]) {
-  claim lines.sum(line => suggestion_for(line)) == mix_portions(lines) + extra_portions(lines)
-
-  if lines.size > 0 { suggestions_add_up(lines[..lines.size - 1]) }
 }
 
 // Any mix can be cut back to what's on offer. It then takes no more room, and earns no less.
